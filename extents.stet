@@ -1,0 +1,77 @@
+// The vector loops, which find the lowest and highest of many numbers.
+//
+// They're plain loops on purpose. The compiler unrolls them into packed minimums and maximums, and
+// versions with hand-written rows were no faster.
+
+// A bucket of the lowest level summarizes this many readings.
+pub const bucket_size = 256
+
+// A bucket of any other level summarizes this many buckets of the level below.
+pub const fan_out = 16
+
+// The lowest and highest of some readings.
+pub data Extent { low: i16, high: i16 }
+
+// The extent of no readings. Joining it to another changes nothing.
+pub const nothing = Extent { low: i16.max_value(), high: i16.min_value() }
+
+pub fn Extent.join(self, other: Extent) -> Extent {
+  Extent { low: min(@low, other.low), high: max(@high, other.high) }
+}
+
+pub simd fn of_readings(readings: [i16]) -> Extent {
+  tested claim result.low == (readings.min() else nothing.low)
+  tested claim result.high == (readings.max() else nothing.high)
+
+  scan(readings, readings)
+}
+
+pub simd fn of_buckets(lows: [i16], highs: [i16]) -> Extent {
+  require highs.size == lows.size
+  tested claim result.low == (lows.min() else nothing.low)
+  tested claim result.high == (highs.max() else nothing.high)
+
+  scan(lows, highs)
+}
+
+// Writes a low and a high for each bucket of readings.
+pub simd fn reduce_readings(readings: [i16], edit lows: [i16], edit highs: [i16]) {
+  require readings.size == lows.size * bucket_size, highs.size == lows.size
+
+  for i in 0..lows.size {
+    bucket = readings[i * bucket_size..(i + 1) * bucket_size]
+    extent = scan(bucket, bucket)
+    lows[i] = extent.low
+    highs[i] = extent.high
+  }
+}
+
+// Writes a low and a high for each group of smaller buckets.
+pub simd fn reduce_buckets(
+  lows_below: [i16],
+  highs_below: [i16],
+  edit lows: [i16],
+  edit highs: [i16],
+) {
+  require lows_below.size == lows.size * fan_out, highs_below.size == lows_below.size
+  require highs.size == lows.size
+
+  for i in 0..lows.size {
+    (from, to) = (i * fan_out, (i + 1) * fan_out)
+    extent = scan(lows_below[from..to], highs_below[from..to])
+    lows[i] = extent.low
+    highs[i] = extent.high
+  }
+}
+
+inline fn scan(lows: [i16], highs: [i16]) -> Extent {
+  require highs.size == lows.size
+
+  var low = nothing.low, high = nothing.high
+  for i in 0..lows.size {
+    low = min(low, lows[i])
+    high = max(high, highs[i])
+  }
+
+  Extent { low, high }
+}
