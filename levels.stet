@@ -1,0 +1,85 @@
+// The levels of a pyramid. They hold only full buckets, so a bucket never changes once it's there.
+
+import ./extents { Extent, bucket_size, fan_out }
+
+// A run of up to this many buckets is quicker to scan than to look up in the level above.
+const longest_scan = 8 * fan_out
+
+// Lows and highs are kept apart so that each fills whole vectors.
+type Level { lows: List<i16> = [], highs: List<i16> = [] }
+
+// The first level summarizes readings, and each other one the full groups of the level before it.
+pub type Levels { levels: List<Level> }
+
+pub fn Levels.new() -> Levels { Levels { levels: [Level {}] } }
+
+// Adds one bucket that the caller has already summarized.
+pub fn Levels.add_bucket(edit self, extent: Extent) {
+  @levels[0].lows.push(extent.low)
+  @levels[0].highs.push(extent.high)
+  @summarize_new_groups()
+}
+
+// Adds a whole number of buckets of readings.
+pub fn Levels.add_readings(edit self, readings: [i16]) {
+  require readings.size % bucket_size == 0
+
+  edit base = @levels[0]
+  done = base.size()
+  base.grow_to(done + readings.size / bucket_size)
+  extents.reduce_readings(readings, edit base.lows[done..], edit base.highs[done..])
+  @summarize_new_groups()
+}
+
+fn Levels.summarize_new_groups(edit self) {
+  var height = 1
+  while @levels[height - 1].size() >= fan_out {
+    if height == @levels.size { @levels.push(Level {}) }
+    if @levels[height].size() == @levels[height - 1].size() / fan_out { return }
+    catch_up(edit @levels[height], @levels[height - 1])
+    height += 1
+  }
+}
+
+fn catch_up(edit level: Level, below: Level) {
+  done = level.size()
+  level.grow_to(below.size() / fan_out)
+  (from, to) = (done * fan_out, level.size() * fan_out)
+  extents.reduce_buckets(
+    below.lows[from..to],
+    below.highs[from..to],
+    edit level.lows[done..],
+    edit level.highs[done..],
+  )
+}
+
+// Returns the extent of a run of the lowest level's buckets. At each level it scans the two ends of
+// the run that don't fill a group, and leaves the middle to the level above.
+pub fn Levels.extent(self, first_bucket: Size, end_bucket: Size) -> Extent {
+  require first_bucket <= end_bucket
+
+  var extent = extents.nothing, height = 0, from: Int = first_bucket, to: Int = end_bucket
+  while to - from > longest_scan {
+    level = @levels[height]
+    (first_group, end_group) = (from.ceil_div(fan_out), to / fan_out)
+    if from % fan_out != 0 {
+      extent = extent.join(level.extent(from, first_group * fan_out))
+    }
+
+    if to % fan_out != 0 { extent = extent.join(level.extent(end_group * fan_out, to)) }
+    (height, from, to) = (height + 1, first_group, end_group)
+  }
+
+  extent.join(@levels[height].extent(from, to))
+}
+
+fn Level.size(self) -> Size { @lows.size }
+
+fn Level.extent(self, from: Int, to: Int) -> Extent {
+  extents.of_buckets(@lows[from..to], @highs[from..to])
+}
+
+fn Level.grow_to(edit self, size: Size) {
+  @lows.grow_to(size, 0)
+  @highs.grow_to(size, 0)
+}

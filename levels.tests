@@ -1,0 +1,45 @@
+import random
+import ./plain
+
+test "each bucket of each level matches a plain scan of its readings" {
+  readings = plain.wandering(600 * 256, 1)
+  var levels = Levels.new()
+  levels.add_readings(readings[..15 * 256])
+  (low, high) = plain.scan(readings[15 * 256..16 * 256])
+  levels.add_bucket(Extent { low, high })
+  levels.add_readings(readings[16 * 256..])
+
+  expect levels.levels.map(level => level.size()) == [600, 37, 2]
+  for height, level in levels.levels {
+    size = 256 * 16.pow(height)
+    for i in 0..level.size() {
+      expect (level.lows[i], level.highs[i]) == plain.scan(readings[i * size..(i + 1) * size])
+    }
+  }
+}
+
+// The extents rise steadily, so a run that's off by one bucket at either end gets another answer.
+test "a run of buckets reaches exactly to its two ends" (seed: u64) {
+  var levels = Levels.new(), rng = random.new(seed)
+  for i in 0..5000 { levels.add_bucket(Extent { low: i16(i), high: i16(i + 1) }) }
+  for _ in 0..200 {
+    from = rng.below(5000)
+    to = from + 1 + rng.below(5000 - from)
+    expect levels.extent(from, to) == Extent { low: i16(from), high: i16(to) }
+  }
+}
+
+test "a spike shows in exactly the runs that hold its bucket" {
+  spike = each(0, 15, 16, 255, 256, 2500, 4095, 4096, 4999)
+  var levels = Levels.new()
+  for i in 0..5000 {
+    levels.add_bucket(Extent { low: -i16(i == spike), high: i16(i == spike) })
+  }
+
+  for from in [0, 1, 15, 16, 17, 255, 256, 257, 2500] {
+    for to in [2501, 4095, 4096, 4097, 4864, 4992, 4999, 5000] {
+      height = i16(from <= spike < to)
+      expect levels.extent(from, to) == Extent { low: -height, high: height }
+    }
+  }
+}
