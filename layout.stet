@@ -1,0 +1,134 @@
+// Decides which readings each column of a view covers.
+
+must not panic
+
+import ./extents
+
+// Boundaries are only moved to the edges of buckets if a column is this many buckets wide. One
+// moves by at most half a bucket, which is then an eighth of a column.
+const min_buckets_per_column = 4
+
+// The positions of some readings. `to` is the one after the last.
+pub data Span { from: Size, to: Size }
+
+// The readings from..to, spread over `width` columns. Each boundary between two columns is a
+// multiple of `grid`, which is the size of a bucket, or 1 if the columns are too narrow for that.
+pub type Layout {
+  pub readonly from: Size,
+  pub readonly to: Size,
+  pub readonly width: Int,
+  pub readonly grid: Size,
+} where from < to and width >= 1 and grid >= 1
+  claim @grid == 1 or min_buckets_per_column * @grid * @width <= @to - @from
+
+// Uses the largest buckets that suit the columns, so that each column has only a few to look at.
+pub fn Layout.new(from: Size, to: Size, width: Int) -> Layout {
+  require from < to, width >= 1
+  claim result.from == from and result.to == to and result.width == width
+
+  largest_grid = (to - from) / width / min_buckets_per_column
+  var grid: Size = 1, next = extents.bucket_size
+  while next <= largest_grid {
+    invariant grid >= 1 and next >= 1 and (grid == 1 or grid <= largest_grid)
+
+    grid = next
+    next *= extents.fan_out
+  }
+
+  Layout { from, to, width, grid }
+}
+
+// Returns the readings that a column covers.
+pub fn Layout.column(self, index: Int) -> Span {
+  require 0 <= index < @width
+  claim @from <= result.from < result.to <= @to
+  claim if index == 0 { result.from == @from }
+  claim if index == @width - 1 { result.to == @to }
+
+  // If there are more columns than readings, two boundaries can be equal. The column between them
+  // shows the reading that it lies on.
+  start = @boundary(index)
+  Span { from: start, to: max(@boundary(index + 1), start + 1) }
+}
+
+fn Layout.boundary(self, index: Int) -> Size {
+  require 0 <= index <= @width
+  claim -@grid < 2 * (result - @even_boundary(index)) <= @grid
+  claim if index == 0 { result == @from }
+  claim if index == @width { result == @to } else { @from <= result < @to }
+
+  even = @from + ((@to - @from).mul_div(index, @width, :floor) else never)
+  prove even == @even_boundary(index)
+  if index == 0 or index == @width { return even }
+
+  proof leaves_room_at_the_ends(self, index)
+  (even + @grid / 2).round_down(@grid)
+}
+
+// Where even spacing would put a boundary, rounded down to a whole reading.
+spec fn Layout.even_boundary(self, index: Int) -> Int { @from + (@to - @from) * index / @width }
+
+proof fn leaves_room_at_the_ends(layout: Layout, index: Int) {
+  require 0 < index < layout.width
+
+  (even, room) = (layout.even_boundary(index), if layout.grid == 1 { 0 } else { layout.grid })
+  claim layout.from + room <= even < layout.to - room
+
+  size = layout.to - layout.from
+  prove room * layout.width <= size <= size * index <= size * layout.width - size
+}
+
+proof fn even_columns_are_wide_enough(layout: Layout, index: Int) {
+  require 0 <= index < layout.width
+
+  size = layout.even_boundary(index + 1) - layout.even_boundary(index)
+  claim size >= 0
+  claim if layout.to - layout.from >= layout.width { size >= 1 }
+  claim if layout.grid > 1 { size >= min_buckets_per_column * layout.grid }
+}
+
+// Columns go forward and leave no gap. They only overlap if there are too few readings to go round.
+pub proof fn neighbors_meet(layout: Layout, index: Int) {
+  require 0 <= index < layout.width - 1
+
+  (left, right) = (layout.column(index), layout.column(index + 1))
+  claim left.from <= right.from <= left.to
+  claim if layout.to - layout.from >= layout.width { right.from == left.to }
+
+  even_columns_are_wide_enough(layout, index)
+}
+
+// A column starts within an eighth of a column of where even spacing would start it.
+pub proof fn columns_are_nearly_even(layout: Layout, index: Int) {
+  require 0 <= index < layout.width
+
+  size = layout.to - layout.from
+  error = layout.column(index).from - layout.even_boundary(index)
+  claim -size <= 8 * layout.width * error <= size
+
+  prove -layout.grid < 2 * error <= layout.grid
+}
+
+// No reading of the range is hidden between the columns.
+pub proof fn every_reading_has_a_column(layout: Layout, reading: Int) {
+  require layout.from <= reading < layout.to
+  claim any index in 0..layout.width {
+    layout.column(index).from <= reading < layout.column(index).to
+  }
+
+  is_in_a_later_column(layout, reading, 0)
+}
+
+proof fn is_in_a_later_column(layout: Layout, reading: Int, first: Int) {
+  require 0 <= first < layout.width, layout.column(first).from <= reading < layout.to
+  claim any index in 0..layout.width {
+    layout.column(index).from <= reading < layout.column(index).to
+  }
+
+  decreases layout.width - first
+
+  if layout.column(first).to <= reading {
+    neighbors_meet(layout, first)
+    is_in_a_later_column(layout, reading, first + 1)
+  }
+}
