@@ -4,7 +4,34 @@
 pub module
 
 import ./extents { Extent, bucket_size }
+import ./layout { Layout, Span }
 import ./levels { Levels }
+
+// The most readings that a view asks its caller for at once. It's 128 KB, which stays in the cache,
+// and is far more than a column that's read raw can hold.
+pub const max_read = 65_536
+
+// One screen column: the readings from..to, where `to` is the one after the last, and the lowest
+// and highest of them.
+pub data Column { from: Size, to: Size, low: i16, high: i16 }
+
+pub type ViewError =
+  // The range runs backward, or reaches outside the `size` readings that have been added.
+  | bad_range(from: Int, to: Int, size: Size)
+  // The width is less than 1.
+  | bad_width(Int)
+  // The caller's `read` returned more or fewer readings than it was asked for.
+  | wrong_count(asked: Size, got: Size)
+
+ViewError is Shown {
+  fn text(self) -> Text {
+    match self {
+      :bad_range(from, to, size) => "{from}..{to} isn't a range of the {size} readings"
+      :bad_width(width) => "a view needs at least 1 column, and was given {width}"
+      :wrong_count(asked, got) => "asked to read back {asked} readings, but got {got}"
+    }
+  }
+}
 
 // A summary of a recording, in less than a hundredth of its memory. It keeps no raw readings.
 pub type Pyramid {
@@ -35,4 +62,78 @@ pub fn Pyramid.add(edit self, chunk: [i16]) {
   end = room + (chunk.size - room).round_down(bucket_size)
   @levels.add_readings(chunk[room..end])
   @unfinished = extents.of_readings(chunk[end..])
+}
+
+// Returns `width` columns that cover the readings from..to, or no columns if that range is empty.
+//
+// `read(a, b)` has to return the readings a..b just as they were added. It's only asked for parts
+// of from..to, and for at most `max_read` readings at once. If it fails, so does this call.
+pub fn Pyramid.columns<E>(
+  self,
+  from: Int,
+  to: Int,
+  width: Int,
+  read: fn(Size, Size) -> List<i16> fails E,
+) -> List<Column> fails ViewError | E {
+  if not (0 <= from <= to <= @size) { fail ViewError.bad_range(from, to, @size) }
+  if width < 1 { fail ViewError.bad_width(width) }
+  if from == to { return [] }
+
+  layout = Layout.new(from, to, width)
+  if layout.grid == 1 { return close_view(layout, read) }
+
+  var columns = List<Column>()
+  for index in 0..width {
+    span = layout.column(index)
+    columns.push(column_of(span, @extent(span, read)))
+  }
+
+  columns
+}
+
+// Returns the extent of a column that's wider than a bucket. Only a view's two ends can fall inside
+// a bucket, so only its first and last columns read anything back.
+fn Pyramid.extent<E>(self, span: Span, read: fn(Size, Size) -> List<i16> fails E) -> Extent
+    fails ViewError | E {
+  (from, to) = (span.from.round_up(bucket_size), span.to.round_down(bucket_size))
+  var extent = @levels.extent(from / bucket_size, to / bucket_size)
+  if span.from < from {
+    extent = extent.join(extents.of_readings(read_exactly(span.from, from, read)))
+  }
+
+  if span.to == @size { return extent.join(@unfinished) }
+  if to < span.to {
+    extent = extent.join(extents.of_readings(read_exactly(to, span.to, read)))
+  }
+
+  extent
+}
+
+// Scans the raw readings, which it reads a piece at a time.
+fn close_view<E>(layout: Layout, read: fn(Size, Size) -> List<i16> fails E) -> List<Column>
+    fails ViewError | E {
+  var columns = List<Column>(), piece = List<i16>(), piece_from = layout.from
+  for index in 0..layout.width {
+    span = layout.column(index)
+    if span.to > piece_from + piece.size {
+      piece_from = span.from
+      piece = read_exactly(span.from, min(span.from + max_read, layout.to), read)
+    }
+
+    extent = extents.of_readings(piece[span.from - piece_from..span.to - piece_from])
+    columns.push(column_of(span, extent))
+  }
+
+  columns
+}
+
+fn read_exactly<E>(from: Size, to: Size, read: fn(Size, Size) -> List<i16> fails E) -> List<i16>
+    fails ViewError | E {
+  readings = read(from, to)
+  if readings.size != to - from { fail ViewError.wrong_count(to - from, readings.size) }
+  readings
+}
+
+fn column_of(span: Span, extent: Extent) -> Column {
+  Column { from: span.from, to: span.to, low: extent.low, high: extent.high }
 }

@@ -1,3 +1,4 @@
+import random
 import ./plain
 
 fn pyramid_of(readings: [i16]) -> Pyramid {
@@ -43,4 +44,163 @@ test "chunks on either side of a bucket's size build the same pyramid" {
   var pyramid = Pyramid.new()
   for chunk in readings.chunks(size) { pyramid.add(chunk) }
   expect pyramid == pyramid_of(readings)
+}
+
+// Draws a view, and checks it against the rules and a plain scan.
+fn checked_view(pyramid: Pyramid, readings: [i16], from: Int, to: Int, width: Int) -> List<Column> {
+  columns = pyramid.columns(from, to, width, (a, b) => {
+    expect from <= a < b <= to and b - a <= 65_536
+    readings[a..b]
+  })
+
+  expect columns.size == width and columns[0].from == from and columns[width - 1].to == to
+  for i, column in columns {
+    expect (column.low, column.high) == plain.scan(readings[column.from..column.to])
+    if to - from < width { expect column.to - column.from == 1 }
+    if i == 0 { continue }
+
+    before = columns[i - 1]
+    expect column.from == before.to or (to - from < width and column.from == before.from)
+  }
+
+  columns
+}
+
+test "a small view" {
+  readings: List<i16> = [3, 1, 4, 1, 5, 9, 2, 6]
+  expect checked_view(pyramid_of(readings), readings, 1, 8, 2)
+    == [Column { from: 1, to: 4, low: 1, high: 4 }, Column { from: 4, to: 8, low: 2, high: 9 }]
+}
+
+test "every view of a tiny recording matches a plain scan" {
+  readings: List<i16> = [0, 32_767, -1, -32_768, 7, 7, 2]
+  pyramid = pyramid_of(readings)
+  for to in 1..=7 {
+    for from in 0..to {
+      for width in 1..=16 { _ = checked_view(pyramid, readings, from, to, width) }
+    }
+  }
+}
+
+test "views at any zoom match a plain scan" (seed: u64, chunk_sizes: List<u16>) {
+  var rng = random.new(seed)
+  readings = plain.wandering(1 + rng.below(1 << rng.below(19)), seed)
+  pyramid = pyramid_of_chunks(readings, chunk_sizes)
+  for _ in 0..8 {
+    size = 1 + rng.below(readings.size)
+    from = rng.below(readings.size - size + 1)
+    to = if rng.below(4) == 0 { readings.size } else { from + size }
+    _ = checked_view(pyramid, readings, from, to, 1 + rng.below(1 << rng.below(10)))
+  }
+}
+
+// The readings rise steadily, so a column that's off by one reading gets another answer.
+test "ranges that end on either side of a bucket's edge match a plain scan" {
+  readings = List.filled_by(each(40_960, 40_961, 41_215), i => i16(i - 20_000))
+  pyramid = pyramid_of(readings)
+  for from in [0, 1, 255, 256, 257, 4095, 4096] {
+    for to in [36_863, 36_864, 36_865, readings.size - 1, readings.size] {
+      for width in [1, 2, 31, 40] { _ = checked_view(pyramid, readings, from, to, width) }
+    }
+  }
+}
+
+test "the widest columns that are read raw, and the narrowest that aren't, match a plain scan" {
+  readings = plain.wandering(210_000, 3)
+  _ = checked_view(pyramid_of(readings), readings, 77, 77 + 200 * 1024 + each(-1, 0), 200)
+}
+
+test "a lone spike shows in just one column at every zoom" {
+  size = 600_100
+  at = each(0, 255, 256, 65_535, 65_536, 333_333, 600_063, 600_064, 600_099)
+  height: i16 = each(1, -1)
+  var readings = List.filled(size, i16(0))
+  readings[at] = height
+  pyramid = pyramid_of(readings)
+  for shift in 0..=17 {
+    (from, to) = (max(at - (size >> shift), 0), min(at + 1 + (size >> shift), size))
+    for width in [2, 5] {
+      columns = pyramid.columns(from, to, width, (a, b) => readings[a..b])
+      [spike] = columns.filter(column => column.low != 0 or column.high != 0) else {
+        panic("the spike isn't in just one column")
+      }
+
+      expect spike.from <= at < spike.to and (spike.low == height or spike.high == height)
+    }
+  }
+}
+
+test "a spike just outside the range doesn't show" {
+  (from, to) = each((1, 9000), (256, 8192), (300, 700), (300, 9099))
+  var readings = List.filled(9100, i16(0))
+  readings[from - 1] = 99
+  readings[to] = -99
+  columns = checked_view(pyramid_of(readings), readings, from, to, 3)
+  expect columns.all(column => column.low == 0 and column.high == 0)
+}
+
+test "a recording can be viewed while it grows" {
+  readings = plain.wandering(30_000, 4)
+  var pyramid = Pyramid.new()
+  for chunk in readings.chunks(777) {
+    pyramid.add(chunk)
+    _ = checked_view(pyramid, readings, 0, pyramid.size, 4)
+  }
+}
+
+// Returns the ranges that a view of 300,000 readings asks to read back.
+fn reads_for(from: Int, to: Int, width: Int) -> List<(Int, Int)> {
+  var reads = List<(Int, Int)>()
+  _ = pyramid_of(List.filled(300_000, i16(0))).columns(from, to, width, (a, b) => {
+    reads.push((a, b))
+    List.filled(b - a, i16(0))
+  })
+
+  reads
+}
+
+test "a wide view reads back only its ragged ends, and a close one reads large pieces" {
+  expect reads_for(0, 300_000, 100) == []
+  expect reads_for(100, 299_000, 100) == [(100, 256), (298_752, 299_000)]
+  expect reads_for(0, 100_000, 100) == [(0, 65_536), (65_000, 100_000)]
+}
+
+fn zeros(from: Size, to: Size) -> List<i16> { List.filled(to - from, 0) }
+
+test "an empty range has no columns" {
+  expect Pyramid.new().columns(0, 0, 80, zeros) == []
+  expect pyramid_of([1, 2]).columns(2, 2, 80, zeros) == []
+}
+
+test "a bad range or width is refused" {
+  pyramid = pyramid_of(zeros(0, 10))
+  for (from, to) in [(-1, 5), (0, 11), (6, 5), (11, 11), (Int.min_value(), Int.max_value())] {
+    expect pyramid.columns(from, to, 4, zeros) fails ViewError.bad_range(from, to, 10)
+  }
+
+  expect pyramid.columns(0, 10, 0, zeros) fails ViewError.bad_width(0)
+  expect pyramid.columns(0, 10, -3, zeros) fails ViewError.bad_width(-3)
+}
+
+test "a read that's too short or too long fails the view" {
+  pyramid = pyramid_of(zeros(0, 9000))
+  (from, to, asked) = each((0, 10, 10), (200, 9000, 56), (0, 8200, 8))
+  extra = each(-1, 1)
+  expect pyramid.columns(from, to, 2, (a, b) => zeros(a, b + extra)) fails ViewError.wrong_count(
+    asked,
+    asked + extra,
+  )
+}
+
+data Unplugged {}
+
+test "the caller's own failure comes back from a view" {
+  pyramid = pyramid_of(zeros(0, 9000))
+  expect pyramid.columns(1, each(10, 9000), 2, (_, _) => fail Unplugged {}) fails Unplugged {}
+}
+
+test "each error says what was wrong" {
+  expect "{ViewError.bad_range(5, 20, 10)}" == "5..20 isn't a range of the 10 readings"
+  expect "{ViewError.bad_width(0)}" == "a view needs at least 1 column, and was given 0"
+  expect "{ViewError.wrong_count(8, 7)}" == "asked to read back 8 readings, but got 7"
 }
