@@ -1,0 +1,50 @@
+// Feeds a billion readings to a pyramid, and then zooms in on the highest, drawing a chart at each
+// step.
+import spikes { Column, Pyramid }
+import ./recording
+
+const chunk_size = 1 << 16
+const width = 72
+
+// Each row of a chart stands for this many values, and the rows run from -16,384 to 32,767.
+const row_height = 4096
+const lowest_row = -4
+const highest_row = 7
+
+fn main() {
+  var pyramid = Pyramid.new()
+  for from in 0..recording.size by chunk_size {
+    pyramid.add(recording.read(from, min(from + chunk_size, recording.size)))
+  }
+
+  zoom_to_peak(pyramid, recording.read)
+}
+
+fn zoom_to_peak(pyramid: Pyramid, read: fn(Size, Size) -> List<i16>) {
+  var from = 0, to = pyramid.size
+  loop {
+    columns = pyramid.columns(from, to, width, read)
+    peak = columns.max_by(column => column.high) else panic("the range isn't empty")
+    Console.print("Readings {from.with_commas()} to {to.with_commas()}")
+    draw(columns)
+    if peak.to - peak.from == 1 {
+      Console.print("The spike is reading {peak.from.with_commas()}, at {peak.high}.")
+      return
+    }
+
+    // Center the next view on the highest column, and keep all of that column in it.
+    margin = max(peak.to - peak.from, width / 2 - 1)
+    (from, to) = (max(peak.from - margin, 0), min(peak.to + margin, pyramid.size))
+  }
+}
+
+fn draw(columns: [Column]) {
+  for row in reverse lowest_row..=highest_row {
+    (bottom, top) = (row * row_height, (row + 1) * row_height)
+    cells =
+      columns.map(column => if column.high >= bottom and column.low < top { "█" } else { " " })
+    Console.print("{"{bottom}".pad_start(6)} │{cells.join("")}".trim_end())
+  }
+
+  Console.print("")
+}
