@@ -32,12 +32,12 @@ pub fn Levels.add_readings(edit self, readings: [i16]) {
 }
 
 fn Levels.summarize_new_groups(edit self) {
-  var height = 1
-  while @levels[height - 1].size() >= fan_out {
+  var height = 1, full_groups = @levels[0].size() / fan_out
+  while full_groups > 0 {
     if height == @levels.size { @levels.push(Level {}) }
-    if @levels[height].size() == @levels[height - 1].size() / fan_out { return }
+    if @levels[height].size() == full_groups { return }
     catch_up(edit @levels[height], @levels[height - 1])
-    height += 1
+    (height, full_groups) = (height + 1, full_groups / fan_out)
   }
 }
 
