@@ -1,9 +1,15 @@
 // The levels of a pyramid. They hold only full buckets, so a bucket never changes once it's there.
 
+import parallel
 import ./extents { Extent, bucket_size, fan_out }
 
 // A run of up to this many buckets is quicker to scan than to look up in the level above.
 const longest_scan = 8 * fan_out
+
+// Large chunks are shared among the cores. A smaller one that the caller has just written is still
+// in this core's cache, and sharing it was no faster.
+const min_parallel_readings = 1 << 20
+const buckets_per_job = 256
 
 // Lows and highs are kept apart so that each fills whole vectors.
 type Level { lows: List<i16> = [], highs: List<i16> = [] }
@@ -27,8 +33,23 @@ pub fn Levels.add_readings(edit self, readings: [i16]) {
   edit base = @levels[0]
   done = base.size()
   base.grow_to(done + readings.size / bucket_size)
-  extents.reduce_readings(readings, edit base.lows[done..], edit base.highs[done..])
+  reduce_on_cores(readings, edit base.lows[done..], edit base.highs[done..])
   @summarize_new_groups()
+}
+
+fn reduce_on_cores(readings: [i16], edit lows: [i16], edit highs: [i16]) {
+  if readings.size < min_parallel_readings {
+    extents.reduce_readings(readings, edit lows, edit highs)
+    return
+  }
+
+  parallel.each_index(lows.size.ceil_div(buckets_per_job), job => {
+    extents.reduce_readings(
+      readings.chunk_up_to(job, buckets_per_job * bucket_size),
+      edit lows.chunk_up_to(job, buckets_per_job),
+      edit highs.chunk_up_to(job, buckets_per_job),
+    )
+  })
 }
 
 fn Levels.summarize_new_groups(edit self) {

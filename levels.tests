@@ -43,3 +43,12 @@ test "a spike shows in exactly the runs that hold its bucket" {
     }
   }
 }
+
+test "a chunk that's shared among the cores builds the same levels as smaller ones" {
+  readings = plain.wandering(768 + min_parallel_readings + each(0, 5 * 256), 5)
+  var shared_out = Levels.new(), serial = Levels.new()
+  shared_out.add_readings(readings[..768])
+  shared_out.add_readings(readings[768..])
+  for chunk in readings.chunks(1 << 16) { serial.add_readings(chunk) }
+  expect shared_out == serial
+}
