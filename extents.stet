@@ -1,7 +1,8 @@
 // The vector loops, which find the lowest and highest of many numbers.
 //
 // They're plain loops on purpose. The compiler unrolls them into packed minimums and maximums, and
-// versions with hand-written rows were no faster.
+// versions with hand-written rows were no faster. It only unrolls a bucket whose slice is written
+// as start..start + size, and not as i * size..(i + 1) * size.
 
 // A bucket of the lowest level summarizes this many readings.
 pub const bucket_size = 256
@@ -39,7 +40,7 @@ pub simd fn reduce_readings(readings: [i16], edit lows: [i16], edit highs: [i16]
   require readings.size == lows.size * bucket_size, highs.size == lows.size
 
   for i in 0..lows.size {
-    bucket = readings[i * bucket_size..(i + 1) * bucket_size]
+    bucket = readings[i * bucket_size..i * bucket_size + bucket_size]
     extent = scan(bucket, bucket)
     lows[i] = extent.low
     highs[i] = extent.high
@@ -57,7 +58,7 @@ pub simd fn reduce_buckets(
   require highs.size == lows.size
 
   for i in 0..lows.size {
-    (from, to) = (i * fan_out, (i + 1) * fan_out)
+    (from, to) = (i * fan_out, i * fan_out + fan_out)
     extent = scan(lows_below[from..to], highs_below[from..to])
     lows[i] = extent.low
     highs[i] = extent.high
