@@ -21,16 +21,16 @@ pub fn Extent.join(self, other: Extent) -> Extent {
 }
 
 pub simd fn of_readings(readings: [i16]) -> Extent {
-  tested claim result.low == (readings.min() else nothing.low)
-  tested claim result.high == (readings.max() else nothing.high)
+  claim result.low == (readings.min() else nothing.low)
+  claim result.high == (readings.max() else nothing.high)
 
   scan(readings, readings)
 }
 
 pub simd fn of_buckets(lows: [i16], highs: [i16]) -> Extent {
   require highs.size == lows.size
-  tested claim result.low == (lows.min() else nothing.low)
-  tested claim result.high == (highs.max() else nothing.high)
+  claim result.low == (lows.min() else nothing.low)
+  claim result.high == (highs.max() else nothing.high)
 
   scan(lows, highs)
 }
@@ -38,8 +38,17 @@ pub simd fn of_buckets(lows: [i16], highs: [i16]) -> Extent {
 // Writes a low and a high for each bucket of readings.
 pub simd fn reduce_readings(readings: [i16], edit lows: [i16], edit highs: [i16]) {
   require readings.size == lows.size * bucket_size, highs.size == lows.size
+  claim every i in 0..lows.size {
+    lows[i] == readings[i * bucket_size..(i + 1) * bucket_size].min()
+      and highs[i] == readings[i * bucket_size..(i + 1) * bucket_size].max()
+  }
 
   for i in 0..lows.size {
+    invariant every done in 0..i {
+      lows[done] == readings[done * bucket_size..(done + 1) * bucket_size].min()
+        and highs[done] == readings[done * bucket_size..(done + 1) * bucket_size].max()
+    }
+
     bucket = readings[i * bucket_size..i * bucket_size + bucket_size]
     extent = scan(bucket, bucket)
     lows[i] = extent.low
@@ -56,6 +65,10 @@ pub simd fn reduce_buckets(
 ) {
   require lows_below.size == lows.size * fan_out, highs_below.size == lows_below.size
   require highs.size == lows.size
+  claim every i in 0..lows.size {
+    lows[i] == lows_below[i * fan_out..(i + 1) * fan_out].min()
+      and highs[i] == highs_below[i * fan_out..(i + 1) * fan_out].max()
+  }
 
   for i in 0..lows.size {
     (from, to) = (i * fan_out, i * fan_out + fan_out)
@@ -67,6 +80,8 @@ pub simd fn reduce_buckets(
 
 inline fn scan(lows: [i16], highs: [i16]) -> Extent {
   require highs.size == lows.size
+  claim result.low == (lows.min() else nothing.low)
+  claim result.high == (highs.max() else nothing.high)
 
   var low = nothing.low, high = nothing.high
   for i in 0..lows.size {
