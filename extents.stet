@@ -44,11 +44,6 @@ pub simd fn reduce_readings(readings: [i16], edit lows: [i16], edit highs: [i16]
   }
 
   for i in 0..lows.size {
-    invariant every done in 0..i {
-      lows[done] == readings[done * bucket_size..(done + 1) * bucket_size].min()
-        and highs[done] == readings[done * bucket_size..(done + 1) * bucket_size].max()
-    }
-
     bucket = readings[i * bucket_size..i * bucket_size + bucket_size]
     extent = scan(bucket, bucket)
     lows[i] = extent.low

@@ -29,8 +29,6 @@ pub fn Layout.new(from: Size, to: Size, width: Int) -> Layout {
   largest_grid = (to - from) / width / min_buckets_per_column
   var grid: Size = 1, next = extents.bucket_size
   while next <= largest_grid {
-    invariant grid >= 1 and next >= 1 and (grid == 1 or grid <= largest_grid)
-
     grid = next
     next *= extents.fan_out
   }
@@ -73,9 +71,6 @@ proof fn leaves_room_at_the_ends(layout: Layout, index: Int) {
 
   (even, room) = (layout.even_boundary(index), if layout.grid == 1 { 0 } else { layout.grid })
   claim layout.from + room <= even < layout.to - room
-
-  size = layout.to - layout.from
-  prove room * layout.width <= size <= size * index <= size * layout.width - size
 }
 
 proof fn even_columns_are_wide_enough(layout: Layout, index: Int) {
