@@ -14,3 +14,7 @@ SPEC.md is silent on these. Each line says what the package does today.
 4. How I cut the readings into chunks never changes an answer.
 5. A billion readings needn't sit in memory, and no view reads more than a little of them back.
 6. A view that can't be answered exactly fails. I never get a guess.
+
+## Other rules
+- A width of less than 1 is refused even if the range is empty.
+- The width has no upper limit. A view takes memory for every column that's asked for.

@@ -1,3 +1,76 @@
 # spikes
 
-A Stet package that builds a pyramid of lows and highs, so that a chart can zoom through a billion readings without losing a spike.
+A Stet package that builds a pyramid of lows and highs, so that a chart can zoom through a billion 16-bit readings without losing a spike. Feed it the readings in chunks, then ask for a range and a width, and you get a low and a high for each screen column.
+
+Add it to your project with `stet add PATH/TO/THIS/FOLDER charts/spikes`, and then:
+
+```stet
+import charts/spikes { Pyramid }
+
+fn main() {
+  var readings = List.filled(1_000_000, i16(0))
+  readings[654_321] = 900
+
+  var pyramid = Pyramid.new()
+  for chunk in readings.chunks(50_000) { pyramid.add(chunk) }
+
+  // The last argument reads raw readings back, from wherever you keep them.
+  columns = pyramid.columns(0, pyramid.size, 4, (from, to) => readings[from..to])
+  for column in columns {
+    Console.print("{column.from}..{column.to}: {column.low} to {column.high}")
+  }
+}
+```
+```text
+0..249856: 0 to 0
+249856..499712: 0 to 0
+499712..749568: 0 to 900
+749568..1000000: 0 to 0
+```
+
+| Call | What it does |
+|-|-|
+| `Pyramid.new()` | Makes an empty pyramid. |
+| `add(chunk)` | Adds the next `i16` readings, in a chunk of any size. You can keep adding between views. |
+| `size` | How many readings have been added. |
+| `columns(from, to, width, read)` | Returns `width` columns for the readings `from..to`, which leaves out `to`. Each has its own `from`, `to`, `low` and `high`. An empty range has no columns. |
+
+`columns` fails with a `ViewError` if the range runs backward or outside the readings, if the width is less than 1, or if `read` returns the wrong number of readings. If `read` itself fails, as reading a file may, you get that failure.
+
+## How it works
+The lowest level has a low and a high for each 256 readings, and each level above it has one for each 16 buckets of the level below. The pyramid keeps no raw readings, so **`read(from, to)` has to return the same readings that you added.** Only their count is checked. It's asked for at most 65,536 at once, and never for any outside the view.
+
+| Readings in a column | Where the columns meet | What's read back |
+|-|-|-|
+| 1,024 or more | At the edge of a bucket, within an eighth of a column of even spacing | Up to 255 readings at each end of the range, and none for the whole recording |
+| 1 to 1,024 | Evenly, to the nearest reading below | The range |
+| Fewer than 1 | Each column shows the one reading under its left edge, so neighbors repeat | The range |
+
+## The demo
+This feeds in a billion made-up readings, and draws a chart in the terminal at each step as it zooms in on their one spike. It takes about a second and 18 MB.
+
+    stet build demo/main.stet -o tmp/demo && tmp/demo
+
+## Speed
+The loops use vector instructions, and a chunk of 2^20 readings or more is shared among the cores. These times are from bench/main.stet, on four cores of a 2.1 GHz Xeon. They leave out the time to make or fetch the readings.
+
+| Job | Time |
+|-|-|
+| Adding a billion readings, in chunks of 100 | 250 ms |
+| The same, in chunks of 65,536 | 50 ms |
+| The same, in chunks of 2^28, which don't fit in the cache | 65 ms |
+| 2,000 columns of nearly a billion readings | 0.1 ms |
+| 2,000 columns of 2 million readings, the most that's read raw | 0.3 ms |
+
+## What's proved, and what's tested
+Proved, for every input:
+- The column boundaries start and end with the range, go forward, and leave out no reading. No column is empty, and columns overlap only if there are more of them than readings.
+- Each column starts within an eighth of a column of even spacing, rounded down to a whole reading.
+- The vector loops find the true low and high of the readings or buckets that they're given.
+
+Giving those loops the right readings and buckets, and putting their answers in columns, is only tested. So these are tested, against a plain scan, on generated recordings and on a billion readings:
+- Each column's low and high are exact, and a lone spike shows at every zoom.
+- How the readings were cut into chunks never changes an answer.
+- A view reads back only what the table above says, and the demo stays under 64 MB.
+
+The range, the width and the size of each read are checked on every call.
