@@ -12,6 +12,26 @@ pub fn scan(readings: [i16]) -> (i16, i16) {
   (low, high)
 }
 
+// A view's columns, each as (from, to, low, high), worked out one at a time as README.md describes
+// them.
+pub fn view(readings: [i16], from: Int, to: Int, width: Int) -> List<(Int, Int, i16, i16)> {
+  var grid = 1
+  for size in [256, 4096, 65_536, 1 << 20, 1 << 24] {
+    if 4 * size * width <= to - from { grid = size }
+  }
+
+  edges = List.filled_by(width + 1, i => {
+    even = from + (to - from) * i / width
+    if i == 0 or i == width { even } else { (even + grid / 2) / grid * grid }
+  })
+
+  List.filled_by(width, i => {
+    end = max(edges[i + 1], edges[i] + 1)
+    (low, high) = scan(readings[edges[i]..end])
+    (edges[i], end, low, high)
+  })
+}
+
 // Readings that wander, with an occasional spike. White noise wouldn't do, as any long run of it
 // has nearly the same low and high, which would hide a range that's a little off.
 pub fn wandering(size: Size, seed: u64) -> List<i16> {
@@ -22,4 +42,11 @@ pub fn wandering(size: Size, seed: u64) -> List<i16> {
   }
 
   readings
+}
+
+// Readings of every magnitude, where large ones are rare. So a column's low or high is as likely to
+// be in one place as another, and is seldom the same as its neighbor's.
+pub fn jagged(size: Size, seed: u64) -> List<i16> {
+  var rng = random.new(seed)
+  List.filled_by(size, _ => i16((rng.below(65_536) - 32_768) / (1 + rng.below(300))))
 }

@@ -46,7 +46,7 @@ test "chunks on either side of a bucket's size build the same pyramid" {
   expect pyramid == pyramid_of(readings)
 }
 
-// Draws a view, and checks it against the rules and a plain scan.
+// Draws a view, and checks it against the rules and the plain version, which scans each column.
 fn checked_view(pyramid: Pyramid, readings: [i16], from: Int, to: Int, width: Int) -> List<Column> {
   columns = pyramid.columns(from, to, width, (a, b) => {
     expect from <= a < b <= to and b - a <= 65_536
@@ -54,8 +54,9 @@ fn checked_view(pyramid: Pyramid, readings: [i16], from: Int, to: Int, width: In
   })
 
   expect columns.size == width and columns[0].from == from and columns[width - 1].to == to
+  expect columns.map(c => (Int(c.from), Int(c.to), c.low, c.high))
+    == plain.view(readings, from, to, width)
   for i, column in columns {
-    expect (column.low, column.high) == plain.scan(readings[column.from..column.to])
     if to - from < width { expect column.to - column.from == 1 }
     if i == 0 { continue }
 
@@ -108,6 +109,32 @@ test "ranges that end on either side of a bucket's edge match a plain scan" {
 test "the widest columns that are read raw, and the narrowest that aren't, match a plain scan" {
   readings = plain.wandering(210_000, 3)
   _ = checked_view(pyramid_of(readings), readings, 77, 77 + 200 * 1024 + each(-1, 0), 200)
+}
+
+test "columns of each size, in a view that ends with the recording, match a plain scan" {
+  readings = plain.jagged(60_000, 6)
+  pyramid = pyramid_of(readings)
+  width = each(15, 37)
+  for per_column in 0..70 {
+    for extra in [1, width - 1, width] {
+      size = per_column * width + extra
+      _ = checked_view(pyramid, readings, readings.size - size, readings.size, width)
+    }
+  }
+}
+
+test "columns of each number of buckets match a plain scan" {
+  readings = plain.jagged(19 * 70 * 256, 7)
+  pyramid = pyramid_of(readings)
+  for buckets in [4, 5, 7, 8, 9, 15, 16, 17, 31, 32, 33, 48, 63, 64, 69] {
+    size = 19 * buckets * 256 + 2000
+    _ = checked_view(pyramid, readings, readings.size - size, readings.size, 19)
+  }
+}
+
+test "a close view that takes several reads matches a plain scan" {
+  readings = plain.jagged(140_000, 8)
+  _ = checked_view(pyramid_of(readings), readings, 3, 140_000, each(150, 9000, 100_000, 150_000))
 }
 
 test "a lone spike shows in just one column at every zoom" {
