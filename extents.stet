@@ -1,14 +1,14 @@
-// The vector loops, which find the lowest and highest of many numbers.
-//
-// They're plain loops on purpose. The compiler unrolls them into packed minimums and maximums, and
-// versions with hand-written rows were no faster. It only unrolls a bucket whose slice is written
-// as start..start + size, and not as i * size..(i + 1) * size.
+// The vector loops, which find the lowest and highest of many numbers. A list of `pairs` has two
+// numbers for each bucket, as rows.stet describes.
+
+import cpu/simd512
+import ./rows { Row, lanes }
 
 // A bucket of the lowest level summarizes this many readings.
 pub const bucket_size = 256
 
-// A bucket of any other level summarizes this many buckets of the level below.
-pub const fan_out = 16
+// A bucket of any other level summarizes this many buckets of the level below, which fill a row.
+pub const fan_out = rows.pairs_per_row
 
 // The lowest and highest of some readings.
 pub data Extent { low: i16, high: i16 }
@@ -20,69 +20,105 @@ pub fn Extent.join(self, other: Extent) -> Extent {
   Extent { low: min(@low, other.low), high: max(@high, other.high) }
 }
 
+pub inline fn pair_at(pairs: [i16], index: Size) -> Extent {
+  require 2 * index + 2 <= pairs.size
+
+  Extent { low: pairs[2 * index], high: ~pairs[2 * index + 1] }
+}
+
 pub simd fn of_readings(readings: [i16]) -> Extent {
   claim result.low == (readings.min() else nothing.low)
   claim result.high == (readings.max() else nothing.high)
 
-  scan(readings, readings)
-}
-
-pub simd fn of_buckets(lows: [i16], highs: [i16]) -> Extent {
-  require highs.size == lows.size
-  claim result.low == (lows.min() else nothing.low)
-  claim result.high == (highs.max() else nothing.high)
-
-  scan(lows, highs)
-}
-
-// Writes a low and a high for each bucket of readings.
-pub simd fn reduce_readings(readings: [i16], edit lows: [i16], edit highs: [i16]) {
-  require readings.size == lows.size * bucket_size, highs.size == lows.size
-  claim every i in 0..lows.size {
-    lows[i] == readings[i * bucket_size..(i + 1) * bucket_size].min()
-      and highs[i] == readings[i * bucket_size..(i + 1) * bucket_size].max()
-  }
-
-  for i in 0..lows.size {
-    bucket = readings[i * bucket_size..i * bucket_size + bucket_size]
-    extent = scan(bucket, bucket)
-    lows[i] = extent.low
-    highs[i] = extent.high
-  }
-}
-
-// Writes a low and a high for each group of smaller buckets.
-pub simd fn reduce_buckets(
-  lows_below: [i16],
-  highs_below: [i16],
-  edit lows: [i16],
-  edit highs: [i16],
-) {
-  require lows_below.size == lows.size * fan_out, highs_below.size == lows_below.size
-  require highs.size == lows.size
-  claim every i in 0..lows.size {
-    lows[i] == lows_below[i * fan_out..(i + 1) * fan_out].min()
-      and highs[i] == highs_below[i * fan_out..(i + 1) * fan_out].max()
-  }
-
-  for i in 0..lows.size {
-    (from, to) = (i * fan_out, i * fan_out + fan_out)
-    extent = scan(lows_below[from..to], highs_below[from..to])
-    lows[i] = extent.low
-    highs[i] = extent.high
-  }
-}
-
-inline fn scan(lows: [i16], highs: [i16]) -> Extent {
-  require highs.size == lows.size
-  claim result.low == (lows.min() else nothing.low)
-  claim result.high == (highs.max() else nothing.high)
-
   var low = nothing.low, high = nothing.high
-  for i in 0..lows.size {
-    low = min(low, lows[i])
-    high = max(high, highs[i])
+  for i in 0..readings.size {
+    low = min(low, readings[i])
+    high = max(high, readings[i])
   }
 
   Extent { low, high }
+}
+
+pub simd fn of_buckets(pairs: [i16]) -> Extent {
+  require pairs.size % 2 == 0
+  tested claim result == joined(pairs)
+
+  var low = nothing.low, high = nothing.high
+  for i in 0..pairs.size / 2 {
+    low = min(low, pairs[2 * i])
+    high = max(high, ~pairs[2 * i + 1])
+  }
+
+  Extent { low, high }
+}
+
+// Writes a pair for each bucket of readings. It reads the four quarters side by side, since memory
+// delivers four streams about a third faster than one.
+pub simd fn reduce_readings(readings: [i16], edit pairs: [i16]) {
+  require pairs.size % 2 == 0, readings.size == pairs.size / 2 * bucket_size
+  tested claim every i in 0..pairs.size / 2 {
+    pairs[2 * i] == readings[i * bucket_size..(i + 1) * bucket_size].min()
+      and ~pairs[2 * i + 1] == readings[i * bucket_size..(i + 1) * bucket_size].max()
+  }
+
+  simd512.enable()
+  count = pairs.size / 2
+  quarter = count / 4
+  for i in 0..quarter {
+    four = rows.fold_four(
+      streamed_bucket(readings, i),
+      streamed_bucket(readings, i + quarter),
+      streamed_bucket(readings, i + 2 * quarter),
+      streamed_bucket(readings, i + 3 * quarter),
+    )
+    for stream in 0..4 {
+      for k in 0..2 { pairs[2 * (i + stream * quarter) + k] = four[2 * stream + k] }
+    }
+  }
+
+  for i in 4 * quarter..count {
+    one = rows.fold_one(bucket_row(readings, i * bucket_size))
+    for k in 0..2 { pairs[2 * i + k] = one[k] }
+  }
+}
+
+// Writes a pair for each group of smaller buckets.
+pub simd fn reduce_buckets(below: [i16], edit pairs: [i16]) {
+  require pairs.size % 2 == 0, below.size == pairs.size * fan_out
+  tested claim every i in 0..pairs.size / 2 {
+    pair_at(pairs, i) == joined(below[2 * fan_out * i..2 * fan_out * (i + 1)])
+  }
+
+  simd512.enable()
+  for i in 0..pairs.size / 2 {
+    one = rows.fold_one(rows.load(below, i * lanes))
+    for k in 0..2 { pairs[2 * i + k] = one[k] }
+  }
+}
+
+inline fn streamed_bucket(readings: [i16], index: Size) -> Row {
+  require (index + 1) * bucket_size <= readings.size
+
+  for r in 0..bucket_size / lanes { readings.prefetch((index + 1) * bucket_size + r * lanes) }
+  bucket_row(readings, index * bucket_size)
+}
+
+// Returns a row of pairs that has the extent of the bucket that starts at `at`.
+inline fn bucket_row(readings: [i16], at: Size) -> Row {
+  require at + bucket_size <= readings.size
+
+  var lows = rows.load(readings, at), highs = lows
+  for r in 1..bucket_size / lanes {
+    row = rows.load(readings, at + r * lanes)
+    (lows, highs) = (rows.least(lows, row), rows.greatest(highs, row))
+  }
+
+  rows.paired(lows, highs)
+}
+
+// The extent of all the buckets in a list of pairs.
+spec fn joined(pairs: [i16]) -> Extent {
+  if pairs.size < 2 { return nothing }
+  joined(pairs[..pairs.size - 2])
+    .join(Extent { low: pairs[pairs.size - 2], high: ~pairs[pairs.size - 1] })
 }

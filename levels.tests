@@ -2,18 +2,19 @@ import random
 import ./plain
 
 test "each bucket of each level matches a plain scan of its readings" {
-  readings = plain.wandering(600 * 256, 1)
+  readings = plain.wandering(4200 * 256, 1)
   var levels = Levels.new()
   levels.add_readings(readings[..15 * 256])
   (low, high) = plain.scan(readings[15 * 256..16 * 256])
   levels.add_bucket(Extent { low, high })
   levels.add_readings(readings[16 * 256..])
 
-  expect levels.levels.map(level => level.size()) == [600, 37, 2]
+  expect levels.levels.map(level => level.size / 2) == [4200, 256, 16, 1]
   for height, level in levels.levels {
     size = 256 * 16.pow(height)
-    for i in 0..level.size() {
-      expect (level.lows[i], level.highs[i]) == plain.scan(readings[i * size..(i + 1) * size])
+    for i in 0..level.size / 2 {
+      extent = extents.pair_at(level, i)
+      expect (extent.low, extent.high) == plain.scan(readings[i * size..(i + 1) * size])
     }
   }
 }
@@ -45,10 +46,11 @@ test "a spike shows in exactly the runs that hold its bucket" {
 }
 
 test "a chunk that's shared among the cores builds the same levels as smaller ones" {
-  readings = plain.wandering(768 + min_parallel_readings + each(0, 5 * 256), 5)
+  buckets = each(min_parallel_buckets, 255, 256, 4096, 4101)
+  readings = plain.wandering(768 + buckets * 256, 5)
   var shared_out = Levels.new(), serial = Levels.new()
   shared_out.add_readings(readings[..768])
   shared_out.add_readings(readings[768..])
-  for chunk in readings.chunks(1 << 16) { serial.add_readings(chunk) }
+  for chunk in readings.chunks(1 << 14) { serial.add_readings(chunk) }
   expect shared_out == serial
 }

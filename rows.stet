@@ -1,0 +1,70 @@
+// The steps that the vector loops are built from. Each is for a `simd fn` to inline.
+//
+// An extent is kept as a *pair* of numbers: its low, and then its high with the bits flipped.
+// Flipping reverses the order, so one minimum joins both halves of two pairs.
+
+// A row is one vector on a processor with AVX-512, and two or four on others.
+pub const lanes = 32
+pub type Row = [i16; lanes]
+
+// A row holds this many pairs.
+pub const pairs_per_row = lanes / 2
+
+type Distance = Int where 1 <= it <= lanes / 2
+
+pub inline fn load(items: [i16], at: Size) -> Row {
+  require at + lanes <= items.size
+
+  var row = [i16(0); lanes]
+  for k in 0..lanes { row[k] = items[at + k] }
+  row
+}
+
+pub inline fn least(a: Row, b: Row) -> Row {
+  var row = a
+  for k in 0..lanes { row[k] = min(a[k], b[k]) }
+  row
+}
+
+pub inline fn greatest(a: Row, b: Row) -> Row {
+  var row = a
+  for k in 0..lanes { row[k] = max(a[k], b[k]) }
+  row
+}
+
+// Turns a row of lows and a row of highs into a row of pairs that has the same extent.
+pub inline fn paired(lows: Row, highs: Row) -> Row {
+  var flipped = highs
+  for k in 0..lanes { flipped[k] = ~highs[k] }
+  merge(lows, flipped, 1)
+}
+
+// Returns a row whose first pair joins all of this row's pairs.
+pub inline fn fold_one(row: Row) -> Row { halve(halve(halve(halve(row, 16), 8), 4), 2) }
+
+// Returns a row whose first four pairs each join all the pairs of one of these rows.
+pub inline fn fold_four(a: Row, b: Row, c: Row, d: Row) -> Row {
+  halve(halve(merge(merge(a, b, 2), merge(c, d, 2), 4), 16), 8)
+}
+
+// Joins each lane to the one that's `distance` away.
+inline fn halve(row: Row, distance: Distance) -> Row {
+  var partners = row
+  for k in 0..lanes { partners[k] = row[k ^ distance] }
+  least(row, partners)
+}
+
+// Halves two rows for the cost of one. The lanes of the result come from `a` and `b` in turn,
+// `distance` at a time.
+inline fn merge(a: Row, b: Row, distance: Distance) -> Row {
+  var own = a, partners = a
+  for k in 0..lanes {
+    own[k] = if k & distance == 0 { a[k] } else { b[k] }
+  }
+
+  for k in 0..lanes {
+    partners[k] = if k & distance == 0 { a[k ^ distance] } else { b[k ^ distance] }
+  }
+
+  least(own, partners)
+}
