@@ -10,6 +10,10 @@ pub const bucket_size = 256
 // A bucket of any other level summarizes this many buckets of the level below, which fill a row.
 pub const fan_out = rows.pairs_per_row
 
+// Short chunks are prefetched this many buckets at a time. It isn't a power of two, so that the
+// streams don't all reach a new page at once.
+const prefetch_block = 136
+
 // The lowest and highest of some readings.
 pub data Extent { low: i16, high: i16 }
 
@@ -24,6 +28,10 @@ pub inline fn pair_at(pairs: [i16], index: Size) -> Extent {
   require 2 * index + 2 <= pairs.size
 
   Extent { low: pairs[2 * index], high: ~pairs[2 * index + 1] }
+}
+
+pub inline fn push_pair(edit pairs: List<i16>, extent: Extent) {
+  pairs.extend([extent.low, ~extent.high])
 }
 
 pub simd fn of_readings(readings: [i16]) -> Extent {
@@ -82,6 +90,57 @@ pub simd fn reduce_readings(readings: [i16], edit pairs: [i16]) {
   }
 }
 
+// Adds a pair for each bucket that a short chunk fills, and returns the extent of the readings that
+// are left over. The first bucket has `room` readings to go, and `unfinished` is its extent so far.
+pub simd fn append_buckets(
+  chunk: [i16],
+  room: Size,
+  unfinished: Extent,
+  edit pairs: List<i16>,
+) -> Extent {
+  require 0 < room <= bucket_size, room <= chunk.size, pairs.size % 2 == 0
+  spec done = old pairs.size / 2
+  spec whole = (chunk.size - room) / bucket_size
+
+  tested claim pairs.size == 2 * (done + 1 + whole) and pairs[..2 * done] == old pairs
+  tested claim pair_at(pairs, done) == unfinished.join(of_readings(chunk[..room]))
+  tested claim every i in 0..whole {
+    pair_at(pairs, done + 1 + i) == of_readings(chunk[room..].chunk(i, bucket_size))
+  }
+
+  tested claim result == of_readings(chunk[room + whole * bucket_size..])
+
+  simd512.enable()
+  prefetch_ahead(chunk, room - bucket_size, pairs.size / 2)
+  if chunk.size < lanes {
+    push_pair(edit pairs, unfinished.join(of_readings(chunk[..room])))
+    return of_readings(chunk[room..])
+  }
+
+  push_pair(edit pairs, unfinished.join(extent_of(ragged_row(chunk, 0, room))))
+
+  var at = room
+  while at + bucket_size <= chunk.size {
+    prefetch_ahead(chunk, at, pairs.size / 2)
+    one = rows.fold_one(bucket_row(chunk, at))
+    pairs.extend([one[0], one[1]])
+    at += bucket_size
+  }
+
+  extent_of(ragged_row(chunk, at, chunk.size))
+}
+
+// A short chunk is over before memory is up to speed. But chunks are often cut from one long list,
+// so this hints at what lies past the end: while one block of buckets is scanned in order, the next
+// is fetched as four streams. `number` is that of the bucket which starts at `at`.
+inline fn prefetch_ahead(chunk: [i16], at: Int, number: Size) {
+  require -bucket_size <= at <= chunk.size
+
+  place = number % prefetch_block
+  ahead = prefetch_block - place + place % 4 * (prefetch_block / 4) + place / 4
+  for r in 0..bucket_size / lanes { chunk.prefetch(at + ahead * bucket_size + r * lanes) }
+}
+
 // Writes a pair for each group of smaller buckets.
 pub simd fn reduce_buckets(below: [i16], edit pairs: [i16]) {
   require pairs.size % 2 == 0, below.size == pairs.size * fan_out
@@ -114,6 +173,27 @@ inline fn bucket_row(readings: [i16], at: Size) -> Row {
   }
 
   rows.paired(lows, highs)
+}
+
+// Like `bucket_row`, for up to a bucket's worth of readings. It has no branch to mispredict: the
+// rows overlap where the run is short, and lanes are blanked if it's shorter than one row.
+inline fn ragged_row(readings: [i16], from: Size, to: Size) -> Row {
+  require from <= to <= readings.size, to - from <= bucket_size, lanes <= readings.size
+
+  last = max(to - lanes, 0)
+  var lows = rows.load(readings, last), highs = lows
+  for r in 0..bucket_size / lanes - 1 {
+    row = rows.load(readings, min(from + r * lanes, last))
+    (lows, highs) = (rows.least(lows, row), rows.greatest(highs, row))
+  }
+
+  (first, end) = (i16(from - last), i16(to - last))
+  rows.paired(rows.only(lows, first, end, nothing.low), rows.only(highs, first, end, nothing.high))
+}
+
+inline fn extent_of(row: Row) -> Extent {
+  one = rows.fold_one(row)
+  Extent { low: one[0], high: ~one[1] }
 }
 
 // The extent of all the buckets in a list of pairs.

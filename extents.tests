@@ -39,3 +39,17 @@ test "a spike at any place in a group of buckets shows in that group alone" {
     expect pairs == [-5, ~i16(5), -5, ~i16(900), -900, ~i16(5)]
   }
 }
+
+// The readings rise or fall steadily, so a bucket that's off by one reading gets another answer.
+test "a short chunk's ragged ends can have any length" {
+  sign = each(1, -1)
+  readings = List.filled_by(3 * bucket_size, i => i16(sign * i))
+  for room in 1..=bucket_size {
+    for left in [0, room - 1, bucket_size - room, bucket_size + room - 1] {
+      var pairs = List<i16>()
+      left_over = append_buckets(readings[..room + left], room, nothing, edit pairs)
+      expect pair_at(pairs, 0) == of_readings(readings[..room])
+      expect left_over == of_readings(readings[room + left.round_down(bucket_size)..room + left])
+    }
+  }
+}

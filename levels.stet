@@ -9,11 +9,12 @@ const longest_scan = 8 * fan_out
 // would wait for the buckets that other cores have just written.
 const batch = 4096
 
-// A run of this many buckets is shared among the cores, in at least four jobs. A shorter one takes
-// about as long as waking them does.
-const min_parallel_buckets = 192
+// A chunk of this many readings is shared among the cores, in at least four jobs. A shorter one
+// takes about as long as waking them does. The largest job isn't a power of two, so that its
+// streams don't all reach a new page at once.
+const min_parallel_readings = 49_152
 const min_jobs = 4
-const max_buckets_per_job = 256
+const max_buckets_per_job = 264
 
 // Each level is a list of pairs, as rows.stet describes. The first summarizes readings, the second
 // the first's full batches, and each other one the full groups of the level before it.
@@ -21,35 +22,44 @@ pub type Levels { levels: List<List<i16>> }
 
 pub fn Levels.new() -> Levels { Levels { levels: [[]] } }
 
-// Adds one bucket that the caller has already summarized.
-pub fn Levels.add_bucket(edit self, extent: Extent) {
-  @levels[0].extend([extent.low, ~extent.high])
-  if @size(0) % batch == 0 { @summarize_new_batches() }
-}
-
-// Adds a whole number of buckets of readings.
-pub fn Levels.add_readings(edit self, readings: [i16]) {
-  require readings.size % bucket_size == 0
+// Adds the buckets that a chunk fills, and returns the extent of the readings that are left over.
+// The first bucket already has `filled` readings, whose extent is `unfinished`.
+pub inline fn Levels.add(edit self, chunk: [i16], filled: Size, unfinished: Extent) -> Extent {
+  require filled < bucket_size <= filled + chunk.size
 
   done = @size(0)
-  edit base = @levels[0]
-  base.grow_by(2 * (readings.size / bucket_size), 0)
-  reduce_on_cores(readings, edit base[2 * done..])
-  if @size(0) / batch > done / batch { @summarize_new_batches() }
-}
-
-fn reduce_on_cores(readings: [i16], edit pairs: [i16]) {
-  count = pairs.size / 2
-  if count < min_parallel_buckets {
-    extents.reduce_readings(readings, edit pairs)
-    return
+  left_over = if chunk.size < min_parallel_readings {
+    extents.append_buckets(chunk, bucket_size - filled, unfinished, edit @levels[0])
+  } else {
+    append_on_cores(chunk, filled, unfinished, edit @levels[0])
   }
 
+  if @size(0) / batch > done / batch { @summarize_new_batches() }
+  left_over
+}
+
+fn append_on_cores(
+  chunk: [i16],
+  filled: Size,
+  unfinished: Extent,
+  edit pairs: List<i16>,
+) -> Extent {
+  require filled < bucket_size, min_parallel_readings <= chunk.size
+
+  start = filled.round_up(bucket_size) - filled
+  if filled > 0 {
+    extents.push_pair(edit pairs, unfinished.join(extents.of_readings(chunk[..start])))
+  }
+
+  (done, count) = (pairs.size, (chunk.size - start) / bucket_size)
   per_job = min(count.ceil_div(min_jobs), max_buckets_per_job)
-  pairs.parallel_chunks(2 * per_job, (start, edit part) => {
-    from = start / 2 * bucket_size
-    extents.reduce_readings(readings[from..from + part.size / 2 * bucket_size], edit part)
+  pairs.grow_by(2 * count, 0)
+  pairs[done..].parallel_chunks(2 * per_job, (at, edit part) => {
+    from = start + at / 2 * bucket_size
+    extents.reduce_readings(chunk[from..from + part.size / 2 * bucket_size], edit part)
   })
+
+  extents.of_readings(chunk[start + count * bucket_size..])
 }
 
 fn Levels.summarize_new_batches(edit self) {

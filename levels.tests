@@ -1,6 +1,14 @@
 import random
 import ./plain
 
+fn Levels.add_readings(edit self, readings: [i16]) {
+  expect @add(readings, 0, extents.nothing) == extents.nothing
+}
+
+fn Levels.add_bucket(edit self, extent: Extent) {
+  expect @add([extent.low], bucket_size - 1, extent) == extents.nothing
+}
+
 test "each bucket of each level matches a plain scan of its readings" {
   readings = plain.wandering(4200 * 256, 1)
   var levels = Levels.new()
@@ -46,7 +54,7 @@ test "a spike shows in exactly the runs that hold its bucket" {
 }
 
 test "a chunk that's shared among the cores builds the same levels as smaller ones" {
-  buckets = each(min_parallel_buckets, 255, 256, 4096, 4101)
+  buckets = each(min_parallel_readings / 256, 255, 256, 4096, 4101)
   readings = plain.wandering(768 + buckets * 256, 5)
   var shared_out = Levels.new(), serial = Levels.new()
   shared_out.add_readings(readings[..768])

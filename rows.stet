@@ -32,6 +32,16 @@ pub inline fn greatest(a: Row, b: Row) -> Row {
   row
 }
 
+// Keeps the lanes from..to, and puts `blank` in the others.
+pub inline fn only(row: Row, from: i16, to: i16, blank: i16) -> Row {
+  var kept = row
+  for k in 0..lanes {
+    kept[k] = if (from <= i16(k)) & (i16(k) < to) { row[k] } else { blank }
+  }
+
+  kept
+}
+
 // Turns a row of lows and a row of highs into a row of pairs that has the same extent.
 pub inline fn paired(lows: Row, highs: Row) -> Row {
   var flipped = highs

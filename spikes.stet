@@ -48,20 +48,13 @@ pub fn Pyramid.new() -> Pyramid {
 
 // Adds the recording's next readings. A chunk can have any size, and isn't needed after the call.
 pub fn Pyramid.add(edit self, chunk: [i16]) {
-  room = @size.round_up(bucket_size) - @size
+  filled = @size % bucket_size
   @size += chunk.size
-  if chunk.size < room {
+  if filled + chunk.size < bucket_size {
     @unfinished = @unfinished.join(extents.of_readings(chunk))
-    return
+  } else {
+    @unfinished = @levels.add(chunk, filled, @unfinished)
   }
-
-  if room > 0 {
-    @levels.add_bucket(@unfinished.join(extents.of_readings(chunk[..room])))
-  }
-
-  end = room + (chunk.size - room).round_down(bucket_size)
-  @levels.add_readings(chunk[room..end])
-  @unfinished = extents.of_readings(chunk[end..])
 }
 
 // Returns `width` columns that cover the readings from..to, or no columns if that range is empty.

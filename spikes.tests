@@ -40,10 +40,17 @@ test "any chunks build the same pyramid" (seed: u64, size: u16, chunk_sizes: Lis
 
 test "chunks on either side of a bucket's size build the same pyramid" {
   readings = plain.wandering(70_001, 2)
-  size = each(1, 2, 255, 256, 257, 4095, 4096, 4097, 65_535, 65_536, 65_537)
+  size =
+    each(1, 2, 31, 32, 33, 255, 256, 257, 4095, 4096, 4097, 49_151, 49_152, 65_535, 65_536, 65_537)
   var pyramid = Pyramid.new()
   for chunk in readings.chunks(size) { pyramid.add(chunk) }
   expect pyramid == pyramid_of(readings)
+}
+
+test "a chunk that's shared among the cores can start and end anywhere in a bucket" {
+  readings = plain.jagged(66_500, 9)
+  sizes: List<u16> = [each(1, 255, 256, 300), each(65_280, 65_535)]
+  expect pyramid_of_chunks(readings, sizes) == pyramid_of_chunks(readings, List.filled(66, 1000))
 }
 
 // Draws a view, and checks it against the rules and the plain version, which scans each column.
