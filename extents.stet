@@ -14,6 +14,9 @@ pub const fan_out = rows.pairs_per_row
 // streams don't all reach a new page at once.
 const prefetch_block = 136
 
+// A view goes through a level from left to right, and prefetches this far ahead.
+const pairs_ahead = 1024
+
 // The lowest and highest of some readings.
 pub data Extent { low: i16, high: i16 }
 
@@ -51,13 +54,12 @@ pub simd fn of_buckets(pairs: [i16]) -> Extent {
   require pairs.size % 2 == 0
   tested claim result == joined(pairs)
 
-  var low = nothing.low, high = nothing.high
-  for i in 0..pairs.size / 2 {
-    low = min(low, pairs[2 * i])
-    high = max(high, ~pairs[2 * i + 1])
-  }
+  simd512.enable()
+  if pairs.size >= lanes { return extent_of(many_buckets_row(pairs)) }
 
-  Extent { low, high }
+  var extent = nothing
+  for i in 0..pairs.size / 2 { extent = extent.join(pair_at(pairs, i)) }
+  extent
 }
 
 // Writes a pair for each bucket of readings. It reads the four quarters side by side, since memory
@@ -189,6 +191,42 @@ inline fn ragged_row(readings: [i16], from: Size, to: Size) -> Row {
 
   (first, end) = (i16(from - last), i16(to - last))
   rows.paired(rows.only(lows, first, end, nothing.low), rows.only(highs, first, end, nothing.high))
+}
+
+// Like `bucket_row`, for any run that fills a row.
+pub inline fn many_readings_row(readings: [i16]) -> Row {
+  require readings.size >= lanes
+
+  var lows = rows.load(readings, readings.size - lanes), highs = lows
+  for at in 0..readings.size - lanes by lanes {
+    row = rows.load(readings, at)
+    (lows, highs) = (rows.least(lows, row), rows.greatest(highs, row))
+  }
+
+  rows.paired(lows, highs)
+}
+
+// Returns a row that has the `count` numbers at `from` in a list of pairs, and nothing else.
+pub inline fn few_buckets_row(pairs: [i16], from: Size, count: i16) -> Row {
+  require from + lanes <= pairs.size
+
+  pairs.prefetch(from + pairs_ahead)
+  rows.padded(rows.load(pairs, from), count, nothing.low)
+}
+
+// Joins a run of pairs that fills a row into one row.
+pub inline fn many_buckets_row(pairs: [i16]) -> Row {
+  require pairs.size >= lanes
+
+  last = pairs.size - lanes
+  pairs.prefetch(last + pairs_ahead)
+  var row = rows.load(pairs, last)
+  for at in 0..last by lanes {
+    pairs.prefetch(at + pairs_ahead)
+    row = rows.least(row, rows.load(pairs, at))
+  }
+
+  row
 }
 
 inline fn extent_of(row: Row) -> Extent {

@@ -77,6 +77,17 @@ fn catch_up(edit level: List<i16>, below: [i16]) {
   extents.reduce_buckets(below[done * fan_out..], edit level[done..])
 }
 
+// Returns the pairs of the level whose buckets have `grid` readings, if there is one yet.
+pub fn Levels.with_bucket_size(self, grid: Size) -> [i16]? {
+  var size = bucket_size
+  for level in @levels {
+    if size == grid { return level }
+    size *= fan_out
+  }
+
+  none
+}
+
 // Returns the extent of a run of the lowest level's buckets. At each level it scans the two ends of
 // the run that don't fill a group, and leaves the middle to the level above.
 pub fn Levels.extent(self, first_bucket: Size, end_bucket: Size) -> Extent {

@@ -42,6 +42,16 @@ pub inline fn only(row: Row, from: i16, to: i16, blank: i16) -> Row {
   kept
 }
 
+// Keeps the first `count` lanes, and puts `filler` in the others.
+pub inline fn padded(row: Row, count: i16, filler: i16) -> Row {
+  var kept = row
+  for k in 0..lanes {
+    kept[k] = if i16(k) < count { row[k] } else { filler }
+  }
+
+  kept
+}
+
 // Turns a row of lows and a row of highs into a row of pairs that has the same extent.
 pub inline fn paired(lows: Row, highs: Row) -> Row {
   var flipped = highs

@@ -6,6 +6,7 @@ pub module
 import ./extents { Extent, bucket_size }
 import ./layout { Layout, Span }
 import ./levels { Levels }
+import ./sweeps
 
 // The most readings that a view asks its caller for at once. It's 128 KB, which stays in the cache,
 // and is far more than a column that's read raw can hold.
@@ -73,12 +74,27 @@ pub fn Pyramid.columns<E>(
   if from == to { return [] }
 
   layout = Layout.new(from, to, width)
-  if layout.grid == 1 { return close_view(layout, read) }
+  if layout.grid == 1 { close_view(layout, read) } else { @wide_view(layout, read) }
+}
 
+// Takes most columns from one level. The first and the last few are looked up one at a time, as are
+// any that the level hasn't caught up with.
+fn Pyramid.wide_view<E>(
+  self,
+  layout: Layout,
+  read: fn(Size, Size) -> List<i16> fails E,
+) -> List<Column> fails ViewError | E {
   var columns = List<Column>()
-  for index in 0..width {
-    span = layout.column(index)
-    columns.push(column_of(span, @extent(span, read)))
+  columns.reserve_exact(layout.width)
+  while columns.size < layout.width {
+    span = layout.column(columns.size)
+    extent = @extent(span, read)
+    columns.push(Column { from: span.from, to: span.to, low: extent.low, high: extent.high })
+    if columns.size == 1
+        and layout.width > 1
+        and @levels.with_bucket_size(layout.grid) is some(level) {
+      sweeps.over_buckets(level, layout, edit columns)
+    }
   }
 
   columns
@@ -105,16 +121,12 @@ fn Pyramid.extent<E>(self, span: Span, read: fn(Size, Size) -> List<i16> fails E
 // Scans the raw readings, which it reads a piece at a time.
 fn close_view<E>(layout: Layout, read: fn(Size, Size) -> List<i16> fails E) -> List<Column>
     fails ViewError | E {
-  var columns = List<Column>(), piece = List<i16>(), piece_from = layout.from
-  for index in 0..layout.width {
-    span = layout.column(index)
-    if span.to > piece_from + piece.size {
-      piece_from = span.from
-      piece = read_exactly(span.from, min(span.from + max_read, layout.to), read)
-    }
-
-    extent = extents.of_readings(piece[span.from - piece_from..span.to - piece_from])
-    columns.push(column_of(span, extent))
+  var columns = List<Column>()
+  while columns.size < layout.width {
+    from = layout.column(columns.size).from
+    piece = read_exactly(from, min(from + max_read, layout.to), read)
+    columns.reserve_exact(layout.width - columns.size)
+    sweeps.over_readings(piece, from, layout, edit columns)
   }
 
   columns
@@ -125,8 +137,4 @@ fn read_exactly<E>(from: Size, to: Size, read: fn(Size, Size) -> List<i16> fails
   readings = read(from, to)
   if readings.size != to - from { fail ViewError.wrong_count(to - from, readings.size) }
   readings
-}
-
-fn column_of(span: Span, extent: Extent) -> Column {
-  Column { from: span.from, to: span.to, low: extent.low, high: extent.high }
 }

@@ -139,6 +139,15 @@ test "columns of each number of buckets match a plain scan" {
   }
 }
 
+// The second level has taken in only the first 1,048,576 readings.
+test "columns from a level that's behind the recording match a plain scan" {
+  readings = plain.jagged(1_300_000, 10)
+  pyramid = pyramid_of(readings)
+  for (from, width) in [(0, 79), (77, 19), (500_000, 30), (1_100_000, 9)] {
+    _ = checked_view(pyramid, readings, from, readings.size, width)
+  }
+}
+
 test "a close view that takes several reads matches a plain scan" {
   readings = plain.jagged(140_000, 8)
   _ = checked_view(pyramid_of(readings), readings, 3, 140_000, each(150, 9000, 100_000, 150_000))
