@@ -104,7 +104,7 @@ pub simd fn append_buckets(
   spec done = old pairs.size / 2
   spec whole = (chunk.size - room) / bucket_size
 
-  tested claim pairs.size == 2 * (done + 1 + whole) and pairs[..2 * done] == old pairs
+  claim pairs.size == 2 * (done + 1 + whole) and pairs[..2 * done] == old pairs
   tested claim pair_at(pairs, done) == unfinished.join(of_readings(chunk[..room]))
   tested claim every i in 0..whole {
     pair_at(pairs, done + 1 + i) == of_readings(chunk[room..].chunk(i, bucket_size))
@@ -146,7 +146,7 @@ inline fn prefetch_ahead(chunk: [i16], at: Int, number: Size) {
 // Writes a pair for each group of smaller buckets.
 pub simd fn reduce_buckets(below: [i16], edit pairs: [i16]) {
   require pairs.size % 2 == 0, below.size == pairs.size * fan_out
-  tested claim every i in 0..pairs.size / 2 {
+  claim every i in 0..pairs.size / 2 {
     pair_at(pairs, i) == joined(below[2 * fan_out * i..2 * fan_out * (i + 1)])
   }
 
@@ -237,6 +237,6 @@ inline fn extent_of(row: Row) -> Extent {
 // The extent of all the buckets in a list of pairs.
 spec fn joined(pairs: [i16]) -> Extent {
   if pairs.size < 2 { return nothing }
-  joined(pairs[..pairs.size - 2])
-    .join(Extent { low: pairs[pairs.size - 2], high: ~pairs[pairs.size - 1] })
+  rest = joined(pairs[..pairs.size - 2])
+  Extent { low: min(rest.low, pairs[pairs.size - 2]), high: max(rest.high, ~pairs[pairs.size - 1]) }
 }

@@ -63,38 +63,8 @@ fn Layout.boundary(self, index: Int) -> Size {
   (even + @grid / 2).round_down(@grid)
 }
 
-// Steps through the evenly spaced boundaries without dividing, as in drawing a line. It's at
-// `at + remainder / width`, and moves by `step + extra / width`.
-pub type Walk {
-  pub readonly at: Size,
-  remainder: Int,
-  pub readonly step: Size,
-  extra: Int,
-  width: Int,
-} where 0 <= remainder < width and 0 <= extra < width
-
-// Returns a walk that's where even spacing would start a column.
-pub fn Layout.walk_from(self, index: Int) -> Walk {
-  require 0 <= index < @width
-  tested claim result.at == @even_boundary(index)
-
-  size = @to - @from
-  (step, extra) = (size / @width, size % @width)
-  carried = extra.mul_div(index, @width, :floor) else never
-  remainder = Int(i128(extra) * index - i128(carried) * @width)
-  Walk { at: @from + step * index + carried, remainder, step, extra, width: @width }
-}
-
-// Moves to the next boundary, and returns it.
-pub inline fn Walk.next(edit self) -> Size {
-  over = @remainder - (@width - @extra)
-  @at += @step + Int(over >= 0)
-  @remainder = if over >= 0 { over } else { @remainder + @extra }
-  @at
-}
-
 // Where even spacing would put a boundary, rounded down to a whole reading.
-spec fn Layout.even_boundary(self, index: Int) -> Int { @from + (@to - @from) * index / @width }
+pub spec fn Layout.even_boundary(self, index: Int) -> Int { @from + (@to - @from) * index / @width }
 
 proof fn leaves_room_at_the_ends(layout: Layout, index: Int) {
   require 0 < index < layout.width

@@ -26,20 +26,3 @@ test "the largest range and width don't overflow" {
   expect layout.column(Int.max_value() - 1) == Span { from: (1 << 56) - 1, to: 1 << 56 }
   expect columns(0, 1 << 56, 2) == [(0, 1 << 55), (1 << 55, 1 << 56)]
 }
-
-test "a walk visits the even boundaries" (from: u32, size: u32, width: u8, first: u8) {
-  layout = Layout.new(from, Int(from) + size + 1, Int(width) + 1)
-  var walk = layout.walk_from(min(first, width))
-  for index in Int(min(first, width))..layout.width {
-    expect walk.at == from + (Int(size) + 1) * index / layout.width
-    expect walk.next() == walk.at
-  }
-
-  expect walk.at == layout.to
-}
-
-test "a walk over the largest range and width doesn't overflow" {
-  var walk = Layout.new(0, 1 << 56, Int.max_value()).walk_from(Int.max_value() - 2)
-  expect walk.next() == (1 << 56) - 1
-  expect walk.next() == 1 << 56
-}

@@ -2,9 +2,10 @@
 
 import cpu/simd512
 import ./extents
-import ./layout { Layout, Span, Walk }
+import ./layout { Layout, Span }
 import ./rows { Row, lanes }
 import ./spikes { Column }
+import ./walks { Walk }
 
 // Adds the next columns, for as long as they lie within a piece of the readings. The piece starts
 // where the next column does, which is at `origin`.
@@ -19,7 +20,7 @@ pub simd fn over_readings(piece: [i16], origin: Size, layout: Layout, edit colum
 
   simd512.enable()
   end = origin + piece.size
-  var walk = layout.walk_from(columns.size)
+  var walk = Walk.new(layout, columns.size)
   if walk.step == 0 {
     while walk.at < end {
       (from, reading) = (walk.at, piece[walk.at - origin])
@@ -75,7 +76,7 @@ pub simd fn over_buckets(level: [i16], layout: Layout, edit columns: List<Column
   // This turns the position of a bucket's first reading into that of its pair.
   shift = grid.trailing_zeros() - 1
   end = min(layout.to - 1, (level.size - lanes) / 2 * grid)
-  var walk = layout.walk_from(columns.size)
+  var walk = Walk.new(layout, columns.size)
   if walk.step < rows.pairs_per_row * grid {
     by_fours(edit walk, end, grid, edit columns, (from, to) => {
       extents.few_buckets_row(level, from >> shift, i16((to - from) >> shift))
