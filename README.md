@@ -47,28 +47,39 @@ The lowest level has a low and a high for each 256 readings, and each level abov
 | Fewer than 1 | Each column shows the one reading under its left edge, so neighbors repeat | The range |
 
 ## The demo
-This feeds in a billion made-up readings, and draws a chart in the terminal at each step as it zooms in on their one spike. It takes about a second and 18 MB.
+This feeds in a billion made-up readings, and draws a chart in the terminal at each step as it zooms in on their one spike. It takes about a second and 19 MB.
 
     stet build demo/main.stet -o tmp/demo && tmp/demo
 
 ## Speed
-The loops use vector instructions, and a chunk of 2^20 readings or more is shared among the cores. These times are from bench/main.stet, on four cores of a 2.1 GHz Xeon. They leave out the time to make or fetch the readings.
+The loops use vector instructions, and a chunk of 49,152 readings or more may be shared among the cores. A shorter chunk prefetches the memory just past its end, which helps if your chunks are cut from one long list. A billion readings make a pyramid of 17 MB.
+
+These times are from bench/load.stet, on four cores of a 2 GHz Xeon. Its readings are in memory but not in the cache, and making them isn't timed.
 
 | Job | Time |
 |-|-|
-| Adding a billion readings, in chunks of 100 | 250 ms |
-| The same, in chunks of 65,536 | 50 ms |
-| The same, in chunks of 2^28, which don't fit in the cache | 65 ms |
-| 2,000 columns of nearly a billion readings | 0.1 ms |
-| 2,000 columns of 2 million readings, the most that's read raw | 0.3 ms |
+| Adding a billion readings, in uneven chunks of 50 to 2,000 | 140 ms |
+| The same, in chunks of 65,536 | 85 ms |
+| The same, in chunks of 4 million | 45 ms |
+| A view of 1,920 or 3,840 columns, on average over every zoom | 0.06 ms, over half of it in `read` |
+
+These are from bench/main.stet, which adds one chunk over and over, and reads back from the cache.
+
+| Job | Time |
+|-|-|
+| Adding a billion readings, in chunks of 100 | 190 ms |
+| The same, in chunks of 65,536 | 35 ms |
+| 2,000 columns of nearly a billion readings | 0.01 ms |
+| 2,000 columns of 2 million readings, the most that's read raw | 0.2 ms |
 
 ## What's proved, and what's tested
 Proved, for every input:
-- The column boundaries start and end with the range, go forward, and leave out no reading. No column is empty, and columns overlap only if there are more of them than readings.
-- Each column starts within an eighth of a column of even spacing, rounded down to a whole reading.
-- The vector loops find the true low and high of the readings or buckets that they're given.
+- The rule for column boundaries, in layout.stet, starts and ends with the range, goes forward, and leaves out no reading. No column is empty, and columns overlap only if there are more of them than readings.
+- By that rule, each column starts within an eighth of a column of even spacing, rounded down to a whole reading.
+- The vector loop that reduces buckets to larger ones finds the true low and high of each group that it's given. So does the plain loop that scans the odd run of readings.
 
-Giving those loops the right readings and buckets, and putting their answers in columns, is only tested. So these are tested, against a plain scan, on generated recordings and on a billion readings:
+A view finds most of its boundaries by a faster method, and that it agrees with the rule is only tested. So are the vector loops that reduce readings to buckets and that make columns, and the code that gives each loop its input. So these are tested, against a plain scan, on generated recordings and on a billion readings:
+- The columns cover the range with no gap.
 - Each column's low and high are exact, and a lone spike shows at every zoom.
 - How the readings were cut into chunks never changes an answer.
 - A view reads back only what the table above says, and the demo stays under 64 MB.
