@@ -123,10 +123,12 @@ fn close_view<E>(layout: Layout, read: fn(Size, Size) -> List<i16> fails E) -> L
     fails ViewError | E {
   var columns = List<Column>()
   while columns.size < layout.width {
-    from = layout.column(columns.size).from
+    made = columns.size
+    from = layout.column(made).from
     piece = read_exactly(from, min(from + max_read, layout.to), read)
-    columns.reserve_exact(layout.width - columns.size)
+    columns.reserve_exact(layout.width - made)
     sweeps.over_readings(piece, from, layout, edit columns)
+    if columns.size <= made { panic("a piece is longer than any column that's read raw") }
   }
 
   columns

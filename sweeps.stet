@@ -22,7 +22,8 @@ pub simd fn over_readings(piece: [i16], origin: Size, layout: Layout, edit colum
   end = origin + piece.size
   var walk = Walk.new(layout, columns.size)
   if walk.step == 0 {
-    while walk.at < end {
+    for _ in columns.size..layout.width {
+      if walk.at >= end { break }
       (from, reading) = (walk.at, piece[walk.at - origin])
       columns.push(Column { from, to: from + 1, low: reading, high: reading })
       _ = walk.next()
@@ -97,10 +98,12 @@ inline fn by_fours(
   edit columns: List<Column>,
   row_of: fn(Size, Size) -> Row,
 ) {
-  require grid.is_power_of_two()
+  require walk.step > 0, grid.is_power_of_two()
 
   last_start = end - 4 * (walk.step + 1)
   while walk.at <= last_start {
+    decreases last_start - walk.at
+
     a = nearest(walk.at, grid)
     b = nearest(walk.next(), grid)
     c = nearest(walk.next(), grid)

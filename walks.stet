@@ -25,6 +25,8 @@ pub fn Walk.new(layout: Layout, index: Int) -> Walk {
 
 // Moves to the next boundary, and returns it.
 pub inline fn Walk.next(edit self) -> Size {
+  claim result == @at and @at >= old @at + @step
+
   over = @remainder - (@width - @extra)
   @at += @step + Int(over >= 0)
   @remainder = if over >= 0 { over } else { @remainder + @extra }
