@@ -191,6 +191,31 @@ test "a recording can be viewed while it grows" {
   }
 }
 
+// The upper levels catch up once in 1,048,576 readings. Each list has the sizes at which to stop
+// and look, so the chunk that ends a batch is in turn one reading, a short one, one that's shared
+// among the cores, and one that ends two batches.
+test "a recording can be viewed just before and after its upper levels catch up" {
+  set_time_limit(120s)
+  batch = 1 << 20
+  stops: List<Size> = each(
+    [batch - 1, batch, batch + 1, 2 * batch - 300, 2 * batch + 300],
+    [batch - 70_000, batch + 70_000, 2 * batch],
+    [batch - 1, 2 * batch + 77],
+  )
+  readings = plain.jagged(stops[stops.size - 1], 11)
+  var pyramid = Pyramid.new()
+  for size in stops {
+    pyramid.add(readings[pyramid.size..size])
+
+    // These use buckets of 256, 4,096 and 65,536 readings.
+    for (from, width) in [(size - 100_000, 40), (77, 50), (0, 3)] {
+      _ = checked_view(pyramid, readings, from, size, width)
+    }
+  }
+
+  expect pyramid == pyramid_of(readings)
+}
+
 // Returns the ranges that a view of 300,000 readings asks to read back.
 fn reads_for(from: Int, to: Int, width: Int) -> List<(Int, Int)> {
   var reads = List<(Int, Int)>()

@@ -16,6 +16,7 @@ fn main() {
     check_view(even, ragged, from, recording.spike_at + 1 + rng.below(reach), 1 + rng.below(4000))
   }
 
+  check_while_growing()
   check_past_32_bits()
 }
 
@@ -63,6 +64,28 @@ fn plain_scan(from: Size, to: Size) -> Column {
   }
 
   Column { from, to, low, high }
+}
+
+// Views a recording after each chunk, until it has five levels. Half of the chunks end within a
+// reading of where the upper levels catch up.
+fn check_while_growing() {
+  batch = 1 << 20
+  var pyramid = Pyramid.new(), rng = random.new(2)
+  while pyramid.size < 48 * batch {
+    size = if rng.below(2) == 0 {
+      (pyramid.size + 2).round_up(batch) + rng.below(3) - 1
+    } else {
+      pyramid.size + 1 + rng.below(1 << (12 + rng.below(11)))
+    }
+
+    pyramid.add(recording.read(pyramid.size, size))
+    (from, width) = (rng.below(1 + size / 8), 1 + rng.below(8 << rng.below(7)))
+    for column in pyramid.columns(from, size, width, recording.read) {
+      if column != plain_scan(column.from, column.to) {
+        panic("after {size} readings: {column} is wrong")
+      }
+    }
+  }
 }
 
 // Positions don't wrap in a recording that has more readings than 32 bits can count.
