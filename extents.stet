@@ -3,6 +3,7 @@
 
 import cpu/simd512
 import ./rows { Row, lanes }
+import ./scans { both, bucket, joined, pair_of, scanned }
 
 // A bucket of the lowest level summarizes this many readings.
 pub const bucket_size = 256
@@ -40,6 +41,7 @@ pub inline fn push_pair(edit pairs: List<i16>, extent: Extent) {
 pub simd fn of_readings(readings: [i16]) -> Extent {
   claim result.low == (readings.min() else nothing.low)
   claim result.high == (readings.max() else nothing.high)
+  claim result == scanned(readings)
 
   var low = nothing.low, high = nothing.high
   for i in 0..readings.size {
@@ -52,13 +54,18 @@ pub simd fn of_readings(readings: [i16]) -> Extent {
 
 pub simd fn of_buckets(pairs: [i16]) -> Extent {
   require pairs.size % 2 == 0
-  tested claim result == joined(pairs)
+  claim result == joined(pairs)
 
   simd512.enable()
   if pairs.size >= lanes { return extent_of(many_buckets_row(pairs)) }
 
   var extent = nothing
-  for i in 0..pairs.size / 2 { extent = extent.join(pair_at(pairs, i)) }
+  for i in 0..pairs.size / 2 {
+    invariant extent == joined(pairs[..2 * i])
+
+    extent = extent.join(pair_at(pairs, i))
+  }
+
   extent
 }
 
@@ -66,15 +73,21 @@ pub simd fn of_buckets(pairs: [i16]) -> Extent {
 // delivers four streams about a third faster than one.
 pub simd fn reduce_readings(readings: [i16], edit pairs: [i16]) {
   require pairs.size % 2 == 0, readings.size == pairs.size / 2 * bucket_size
-  tested claim every i in 0..pairs.size / 2 {
-    pairs[2 * i] == readings[i * bucket_size..(i + 1) * bucket_size].min()
-      and ~pairs[2 * i + 1] == readings[i * bucket_size..(i + 1) * bucket_size].max()
-  }
+  claim every i in 0..pairs.size / 2 { pair_of(pairs, i) == bucket(readings, i) }
 
   simd512.enable()
   count = pairs.size / 2
   quarter = count / 4
   for i in 0..quarter {
+    invariant every j in 0..4 * quarter {
+      if j < i
+          or quarter <= j < quarter + i
+          or 2 * quarter <= j < 2 * quarter + i
+          or 3 * quarter <= j < 3 * quarter + i {
+        pair_of(pairs, j) == bucket(readings, j)
+      }
+    }
+
     four = rows.fold_four(
       streamed_bucket(readings, i),
       streamed_bucket(readings, i + quarter),
@@ -87,6 +100,8 @@ pub simd fn reduce_readings(readings: [i16], edit pairs: [i16]) {
   }
 
   for i in 4 * quarter..count {
+    invariant every j in 0..i { pair_of(pairs, j) == bucket(readings, j) }
+
     one = rows.fold_one(bucket_row(readings, i * bucket_size))
     for k in 0..2 { pairs[2 * i + k] = one[k] }
   }
@@ -159,6 +174,7 @@ pub simd fn reduce_buckets(below: [i16], edit pairs: [i16]) {
 
 inline fn streamed_bucket(readings: [i16], index: Size) -> Row {
   require (index + 1) * bucket_size <= readings.size
+  claim joined(result) == bucket(readings, index)
 
   for r in 0..bucket_size / lanes { readings.prefetch((index + 1) * bucket_size + r * lanes) }
   bucket_row(readings, index * bucket_size)
@@ -167,9 +183,14 @@ inline fn streamed_bucket(readings: [i16], index: Size) -> Row {
 // Returns a row of pairs that has the extent of the bucket that starts at `at`.
 inline fn bucket_row(readings: [i16], at: Size) -> Row {
   require at + bucket_size <= readings.size
+  claim joined(result) == scanned(readings[at..at + bucket_size])
 
   var lows = rows.load(readings, at), highs = lows
   for r in 1..bucket_size / lanes {
+    invariant scanned(lows).low == scanned(readings[at..at + r * lanes]).low
+    invariant scanned(highs).high == scanned(readings[at..at + r * lanes]).high
+
+    proof scans.scans_join(readings, at, at + r * lanes, at + r * lanes, at + (r + 1) * lanes)
     row = rows.load(readings, at + r * lanes)
     (lows, highs) = (rows.least(lows, row), rows.greatest(highs, row))
   }
@@ -217,11 +238,19 @@ pub inline fn few_buckets_row(pairs: [i16], from: Size, count: i16) -> Row {
 // Joins a run of pairs that fills a row into one row.
 pub inline fn many_buckets_row(pairs: [i16]) -> Row {
   require pairs.size >= lanes
+  claim if pairs.size % 2 == 0 { joined(result) == joined(pairs) }
 
   last = pairs.size - lanes
   pairs.prefetch(last + pairs_ahead)
   var row = rows.load(pairs, last)
   for at in 0..last by lanes {
+    invariant pairs.size % 2 != 0 or joined(row) == both(joined(pairs[..at]), joined(pairs[last..]))
+
+    proof if pairs.size % 2 == 0 {
+      scans.runs_join(pairs, 0, at, at, at + lanes)
+      if at + lanes >= last { scans.runs_join(pairs, 0, at + lanes, last, pairs.size) }
+    }
+
     pairs.prefetch(at + pairs_ahead)
     row = rows.least(row, rows.load(pairs, at))
   }
@@ -232,11 +261,4 @@ pub inline fn many_buckets_row(pairs: [i16]) -> Row {
 inline fn extent_of(row: Row) -> Extent {
   one = rows.fold_one(row)
   Extent { low: one[0], high: ~one[1] }
-}
-
-// The extent of all the buckets in a list of pairs.
-spec fn joined(pairs: [i16]) -> Extent {
-  if pairs.size < 2 { return nothing }
-  rest = joined(pairs[..pairs.size - 2])
-  Extent { low: min(rest.low, pairs[pairs.size - 2]), high: max(rest.high, ~pairs[pairs.size - 1]) }
 }

@@ -1,0 +1,62 @@
+// What a plain scan would find. The claims of every other module are written in these terms, and
+// none of this is built.
+
+import ./extents { Extent }
+
+// The lowest and highest of some readings.
+pub spec fn scanned(readings: [i16]) -> Extent {
+  claim every reading in readings { result.low <= reading <= result.high }
+  claim if readings.size > 0 { readings.has(result.low) and readings.has(result.high) }
+  claim if readings.size == 0 { result == extents.nothing }
+
+  last = readings.last() else return Extent { low: 32_767, high: -32_768 }
+  both(scanned(readings[..readings.size - 1]), Extent { low: last, high: last })
+}
+
+// The extent of all the buckets in a list of pairs, which rows.stet describes.
+pub spec fn joined(pairs: [i16]) -> Extent {
+  claim every i in 0..pairs.size / 2 {
+    result.low <= pairs[2 * i] and ~pairs[2 * i + 1] <= result.high
+  }
+
+  claim result.low == 32_767 or any i in 0..pairs.size / 2 { result.low == pairs[2 * i] }
+  claim result.high == -32_768 or any i in 0..pairs.size / 2 { result.high == ~pairs[2 * i + 1] }
+
+  count = pairs.size / 2
+  if count == 0 { return Extent { low: 32_767, high: -32_768 } }
+  both(joined(pairs[..2 * count - 2]), Extent {
+    low: pairs[2 * count - 2],
+    high: ~pairs[2 * count - 1],
+  })
+}
+
+pub spec fn both(a: Extent, b: Extent) -> Extent {
+  Extent { low: min(a.low, b.low), high: max(a.high, b.high) }
+}
+
+// Two runs that meet or overlap make one.
+pub proof fn scans_join(readings: [i16], from: Int, first_end: Int, second_start: Int, to: Int) {
+  require 0 <= from <= second_start <= first_end <= to <= readings.size
+  claim scanned(readings[from..to])
+    == both(scanned(readings[from..first_end]), scanned(readings[second_start..to]))
+}
+
+pub proof fn runs_join(pairs: [i16], from: Int, first_end: Int, second_start: Int, to: Int) {
+  require 0 <= from <= second_start <= first_end <= to <= pairs.size
+  require from % 2 == 0, first_end % 2 == 0, second_start % 2 == 0, to % 2 == 0
+  claim joined(pairs[from..to])
+    == both(joined(pairs[from..first_end]), joined(pairs[second_start..to]))
+}
+
+pub spec fn pair_of(pairs: [i16], index: Int) -> Extent {
+  require 0 <= index < pairs.size / 2
+
+  Extent { low: pairs[2 * index], high: ~pairs[2 * index + 1] }
+}
+
+// The extent of the readings in one bucket of the lowest level.
+pub spec fn bucket(readings: [i16], index: Int) -> Extent {
+  require 0 <= index < readings.size / extents.bucket_size
+
+  scanned(readings[index * extents.bucket_size..(index + 1) * extents.bucket_size])
+}
