@@ -120,12 +120,9 @@ pub simd fn append_buckets(
   spec whole = (chunk.size - room) / bucket_size
 
   claim pairs.size == 2 * (done + 1 + whole) and pairs[..2 * done] == old pairs
-  tested claim pair_at(pairs, done) == unfinished.join(of_readings(chunk[..room]))
-  tested claim every i in 0..whole {
-    pair_at(pairs, done + 1 + i) == of_readings(chunk[room..].chunk(i, bucket_size))
-  }
-
-  tested claim result == of_readings(chunk[room + whole * bucket_size..])
+  claim pair_of(pairs, done) == both(unfinished, scanned(chunk[..room]))
+  claim every i in 0..whole { pair_of(pairs, done + 1 + i) == bucket(chunk[room..], i) }
+  claim result == scanned(chunk[room + whole * bucket_size..])
 
   simd512.enable()
   prefetch_ahead(chunk, room - bucket_size, pairs.size / 2)
@@ -138,6 +135,16 @@ pub simd fn append_buckets(
 
   var at = room
   while at + bucket_size <= chunk.size {
+    spec added = pairs.size / 2 - done - 1
+
+    invariant pairs.size % 2 == 0
+      and added >= 0
+      and at == room + added * bucket_size
+      and at <= chunk.size
+    invariant pairs[..2 * done] == old pairs
+    invariant pair_of(pairs, done) == both(unfinished, scanned(chunk[..room]))
+    invariant every i in 0..added { pair_of(pairs, done + 1 + i) == bucket(chunk[room..], i) }
+
     prefetch_ahead(chunk, at, pairs.size / 2)
     one = rows.fold_one(bucket_row(chunk, at))
     pairs.extend([one[0], one[1]])
@@ -202,10 +209,22 @@ inline fn bucket_row(readings: [i16], at: Size) -> Row {
 // rows overlap where the run is short, and lanes are blanked if it's shorter than one row.
 inline fn ragged_row(readings: [i16], from: Size, to: Size) -> Row {
   require from <= to <= readings.size, to - from <= bucket_size, lanes <= readings.size
+  claim joined(result) == scanned(readings[from..to])
 
   last = max(to - lanes, 0)
   var lows = rows.load(readings, last), highs = lows
   for r in 0..bucket_size / lanes - 1 {
+    spec seen = both(
+      scanned(readings[from..max(from, min(from + r * lanes, last))]),
+      scanned(readings[last..last + lanes]),
+    )
+
+    invariant if from < last {
+      scanned(lows).low == seen.low and scanned(highs).high == seen.high
+    }
+
+    invariant if from >= last { lows[..] == readings[last..last + lanes] and highs == lows }
+
     row = rows.load(readings, min(from + r * lanes, last))
     (lows, highs) = (rows.least(lows, row), rows.greatest(highs, row))
   }

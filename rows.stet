@@ -35,6 +35,7 @@ pub inline fn least(a: Row, b: Row) -> Row {
 }
 
 pub inline fn greatest(a: Row, b: Row) -> Row {
+  claim every k in 0..lanes { result[k] == max(a[k], b[k]) }
   claim scanned(result).high == max(scanned(a).high, scanned(b).high)
 
   var row = a
@@ -44,6 +45,10 @@ pub inline fn greatest(a: Row, b: Row) -> Row {
 
 // Keeps the lanes from..to, and puts `blank` in the others.
 pub inline fn only(row: Row, from: i16, to: i16, blank: i16) -> Row {
+  claim every k in 0..lanes {
+    result[k] == if from <= k < to { row[k] } else { blank }
+  }
+
   var kept = row
   for k in 0..lanes {
     kept[k] = if (from <= i16(k)) & (i16(k) < to) { row[k] } else { blank }
