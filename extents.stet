@@ -116,14 +116,10 @@ pub simd fn append_buckets(
   edit pairs: List<i16>,
 ) -> Extent {
   require 0 < room <= bucket_size, room <= chunk.size, pairs.size % 2 == 0
-  spec done = old pairs.size / 2
-  spec whole = (chunk.size - room) / bucket_size
+  claim has_appended(pairs, old pairs, chunk, room, unfinished)
+  claim result == scanned(chunk[chunk.size - (chunk.size - room) % bucket_size..])
 
-  claim pairs.size == 2 * (done + 1 + whole) and pairs[..2 * done] == old pairs
-  claim pair_of(pairs, done) == both(unfinished, scanned(chunk[..room]))
-  claim every i in 0..whole { pair_of(pairs, done + 1 + i) == bucket(chunk[room..], i) }
-  claim result == scanned(chunk[room + whole * bucket_size..])
-
+  spec done = pairs.size / 2
   simd512.enable()
   prefetch_ahead(chunk, room - bucket_size, pairs.size / 2)
   if chunk.size < lanes {
@@ -152,6 +148,22 @@ pub simd fn append_buckets(
   }
 
   extent_of(ragged_row(chunk, at, chunk.size))
+}
+
+// `pairs` is `before`, and then a pair for each bucket that the chunk fills.
+pub spec fn has_appended(
+  pairs: [i16],
+  before: [i16],
+  chunk: [i16],
+  room: Int,
+  unfinished: Extent,
+) -> Bool {
+  (done, whole) = (before.size / 2, (chunk.size - room) / bucket_size)
+  0 <= room <= chunk.size
+    and pairs.size == 2 * (done + 1 + whole)
+    and pairs[..2 * done] == before
+    and pair_of(pairs, done) == both(unfinished, scanned(chunk[..room]))
+    and every i in 0..whole { pair_of(pairs, done + 1 + i) == bucket(chunk[room..], i) }
 }
 
 // A short chunk is over before memory is up to speed. But chunks are often cut from one long list,

@@ -1,6 +1,7 @@
 // The levels of a pyramid. They hold only full buckets, so a bucket never changes once it's there.
 
 import ./extents { Extent, bucket_size, fan_out }
+import ./scans { both, bucket, joined, pair_of, scanned, summarizes }
 
 // A run of up to this many buckets is quicker to scan than to look up in the level above.
 const longest_scan = 8 * fan_out
@@ -19,13 +20,52 @@ const max_buckets_per_job = 264
 // Each level is a list of pairs, as rows.stet describes. The first summarizes readings, the second
 // the first's full batches, and each other one the full groups of the level before it.
 pub type Levels { levels: List<List<i16>> }
+  claim is_sound(@levels)
+  claim every height in 0..@levels.size { has_been_taken_in(@levels, height) }
 
-pub fn Levels.new() -> Levels { Levels { levels: [[]] } }
+// Each level summarizes the one below it, as far as it has got.
+spec fn is_sound(levels: [List<i16>]) -> Bool {
+  levels.size > 0 and levels[0].size % 2 == 0 and every height in 1..levels.size {
+    0 < levels[height].size <= 2 * groups_in(levels[height - 1], height - 1)
+      and summarizes(levels[height], levels[height - 1], fan_out)
+  }
+}
+
+// The level above this one has a bucket for each group that's ready. If there's none, none is.
+spec fn has_been_taken_in(levels: [List<i16>], height: Int) -> Bool {
+  require 0 <= height < levels.size
+
+  taken = if height + 1 < levels.size { levels[height + 1].size } else { 0 }
+  taken == 2 * groups_in(levels[height], height)
+}
+
+// How many groups of a level's buckets are ready for the level above.
+spec fn groups_in(level: [i16], height: Int) -> Int {
+  if height == 0 { level.size / 2 / batch * (batch / fan_out) } else { level.size / 2 / fan_out }
+}
+
+// The pairs that summarize readings. All that the other levels say follows from them.
+pub spec fn Levels.lowest(self) -> [i16] { @levels[0] }
+
+pub fn Levels.new() -> Levels {
+  claim result.lowest().size == 0
+
+  Levels { levels: [[]] }
+}
 
 // Adds the buckets that a chunk fills, and returns the extent of the readings that are left over.
 // The first bucket already has `filled` readings, whose extent is `unfinished`.
 pub inline fn Levels.add(edit self, chunk: [i16], filled: Size, unfinished: Extent) -> Extent {
   require filled < bucket_size <= filled + chunk.size
+  proved require filled > 0 or unfinished == extents.nothing
+  claim extents.has_appended(
+    @lowest(),
+    (old self).lowest(),
+    chunk,
+    bucket_size - filled,
+    unfinished,
+  )
+  claim result == scanned(chunk[chunk.size - (filled + chunk.size) % bucket_size..])
 
   done = @size(0)
   left_over = if chunk.size < min_parallel_readings {
@@ -34,7 +74,7 @@ pub inline fn Levels.add(edit self, chunk: [i16], filled: Size, unfinished: Exte
     append_on_cores(chunk, filled, unfinished, edit @levels[0])
   }
 
-  if @size(0) / batch > done / batch { @summarize_new_batches() }
+  if @levels[0].size / 2 / batch > done / batch { summarize_new_batches(edit @levels) }
   left_over
 }
 
@@ -45,6 +85,9 @@ fn append_on_cores(
   edit pairs: List<i16>,
 ) -> Extent {
   require filled < bucket_size, min_parallel_readings <= chunk.size
+  proved require pairs.size % 2 == 0, filled > 0 or unfinished == extents.nothing
+  claim extents.has_appended(pairs, old pairs, chunk, bucket_size - filled, unfinished)
+  claim result == scanned(chunk[chunk.size - (filled + chunk.size) % bucket_size..])
 
   start = filled.round_up(bucket_size) - filled
   if filled > 0 {
@@ -53,8 +96,14 @@ fn append_on_cores(
 
   (done, count) = (pairs.size, (chunk.size - start) / bucket_size)
   per_job = min(count.ceil_div(min_jobs), max_buckets_per_job)
+  spec before = pairs
   pairs.grow_by(2 * count, 0)
   pairs[done..].parallel_chunks(2 * per_job, (at, edit part) => {
+    invariant pairs.size == done + 2 * count and pairs[..done] == before
+    invariant every i in 0..min(at / 2, count) {
+      pair_of(pairs, done / 2 + i) == bucket(chunk[start..], i)
+    }
+
     from = start + at / 2 * bucket_size
     extents.reduce_readings(chunk[from..from + part.size / 2 * bucket_size], edit part)
   })
@@ -62,16 +111,28 @@ fn append_on_cores(
   extents.of_readings(chunk[start + count * bucket_size..])
 }
 
-fn Levels.summarize_new_batches(edit self) {
-  var height = 1, full_groups = @summarized() / fan_out
+fn summarize_new_batches(edit levels: List<List<i16>>) {
+  proved require is_sound(levels)
+  claim is_sound(levels) and levels[0] == (old levels)[0]
+  claim every height in 0..levels.size { has_been_taken_in(levels, height) }
+
+  var height = 1, full_groups = (levels[0].size / 2).round_down(batch) / fan_out
   while full_groups > 0 {
-    if height == @levels.size { @levels.push([]) }
-    catch_up(edit @levels[height], @levels[height - 1][..2 * full_groups * fan_out])
+    invariant is_sound(levels) and levels[0] == (old levels)[0] and 1 <= height <= levels.size
+    invariant full_groups == groups_in(levels[height - 1], height - 1)
+    invariant every below in 0..height - 1 { has_been_taken_in(levels, below) }
+
+    if height == levels.size { levels.push([]) }
+    catch_up(edit levels[height], levels[height - 1][..2 * full_groups * fan_out])
     (height, full_groups) = (height + 1, full_groups / fan_out)
   }
 }
 
 fn catch_up(edit level: List<i16>, below: [i16]) {
+  proved require summarizes(level, below, fan_out), below.size % (2 * fan_out) == 0
+  claim summarizes(level, below, fan_out) and level.size == below.size / fan_out
+  claim level[..old level.size] == old level
+
   done = level.size
   level.grow_to(below.size / fan_out, 0)
   extents.reduce_buckets(below[done * fan_out..], edit level[done..])

@@ -60,3 +60,32 @@ pub spec fn bucket(readings: [i16], index: Int) -> Extent {
 
   scanned(readings[index * extents.bucket_size..(index + 1) * extents.bucket_size])
 }
+
+// There's a pair for each full bucket of the readings, which has its extent.
+pub spec fn has_buckets_of(pairs: [i16], readings: [i16]) -> Bool {
+  pairs.size == 2 * (readings.size / extents.bucket_size)
+    and every i in 0..pairs.size / 2 { pair_of(pairs, i) == bucket(readings, i) }
+}
+
+// Each pair of `above` joins the next `count` pairs of `below`, which may have more to come.
+pub spec fn summarizes(above: [i16], below: [i16], count: Int) -> Bool {
+  count > 0
+    and above.size % 2 == 0
+    and above.size * count <= below.size
+    and every i in 0..above.size / 2 {
+      pair_of(above, i) == joined(below[2 * i * count..2 * (i + 1) * count])
+    }
+}
+
+// A run of buckets has the same extent as the smaller ones that it summarizes.
+pub proof fn run_is_summarized(above: [i16], below: [i16], count: Int, from: Int, to: Int) {
+  require summarizes(above, below, count), 0 <= from <= to <= above.size / 2
+  claim joined(above[2 * from..2 * to]) == joined(below[2 * from * count..2 * to * count])
+  decreases to - from
+
+  if from < to {
+    run_is_summarized(above, below, count, from, to - 1)
+    runs_join(above, 2 * from, 2 * to - 2, 2 * to - 2, 2 * to)
+    runs_join(below, 2 * from * count, 2 * (to - 1) * count, 2 * (to - 1) * count, 2 * to * count)
+  }
+}

@@ -6,6 +6,7 @@ pub module
 import ./extents { Extent, bucket_size }
 import ./layout { Layout, Span }
 import ./levels { Levels }
+import ./scans { bucket, pair_of, scanned }
 import ./sweeps
 
 // The most readings that a view asks its caller for at once. It's 128 KB, which stays in the cache,
@@ -41,15 +42,25 @@ pub type Pyramid {
   levels: Levels,
   // The extent of the newest readings, which don't yet fill a bucket.
   unfinished: Extent,
+  // Every reading that has been added. Only claims can see it, and it takes no memory.
+  pub readonly readings: ProofOnly<List<i16>>,
 }
+  claim @size == @readings.size
+  claim scans.has_buckets_of(@levels.lowest(), @readings)
+  claim @unfinished == scanned(@readings[@size - @size % bucket_size..])
 
 pub fn Pyramid.new() -> Pyramid {
-  Pyramid { size: 0, levels: Levels.new(), unfinished: extents.nothing }
+  claim result.readings.size == 0
+
+  Pyramid { size: 0, levels: Levels.new(), unfinished: extents.nothing, readings: proof_only([]) }
 }
 
 // Adds the recording's next readings. A chunk can have any size, and isn't needed after the call.
 pub fn Pyramid.add(edit self, chunk: [i16]) {
+  claim @readings == old @readings + chunk
+
   filled = @size % bucket_size
+  @readings = proof_only(@readings + chunk)
   @size += chunk.size
   if filled + chunk.size < bucket_size {
     @unfinished = @unfinished.join(extents.of_readings(chunk))

@@ -20,6 +20,12 @@ fn pyramid_of_chunks(readings: [i16], sizes: [u16]) -> Pyramid {
   pyramid
 }
 
+// All that a pyramid stores. It has no `==`, since one of its fields is only for proofs.
+fn Pyramid.stored(self) -> (Size, Levels, Extent) {
+  Pyramid { size, levels, unfinished, readings: _ } = self
+  (size, levels, unfinished)
+}
+
 test "a bucket that's filled over several chunks has all of their readings" {
   var pyramid = Pyramid.new()
   pyramid.add([7, -3])
@@ -35,7 +41,7 @@ test "a bucket that's filled over several chunks has all of their readings" {
 // The whole pyramids are compared, so no later question could tell them apart.
 test "any chunks build the same pyramid" (seed: u64, size: u16, chunk_sizes: List<u16>) {
   readings = plain.wandering(size, seed)
-  expect pyramid_of_chunks(readings, chunk_sizes) == pyramid_of(readings)
+  expect pyramid_of_chunks(readings, chunk_sizes).stored() == pyramid_of(readings).stored()
 }
 
 test "chunks on either side of a bucket's size build the same pyramid" {
@@ -44,13 +50,14 @@ test "chunks on either side of a bucket's size build the same pyramid" {
     each(1, 2, 31, 32, 33, 255, 256, 257, 4095, 4096, 4097, 49_151, 49_152, 65_535, 65_536, 65_537)
   var pyramid = Pyramid.new()
   for chunk in readings.chunks(size) { pyramid.add(chunk) }
-  expect pyramid == pyramid_of(readings)
+  expect pyramid.stored() == pyramid_of(readings).stored()
 }
 
 test "a chunk that's shared among the cores can start and end anywhere in a bucket" {
   readings = plain.jagged(66_500, 9)
   sizes: List<u16> = [each(1, 255, 256, 300), each(65_280, 65_535)]
-  expect pyramid_of_chunks(readings, sizes) == pyramid_of_chunks(readings, List.filled(66, 1000))
+  expect pyramid_of_chunks(readings, sizes).stored()
+    == pyramid_of_chunks(readings, List.filled(66, 1000)).stored()
 }
 
 // Draws a view, and checks it against the rules and the plain version, which scans each column.
@@ -213,7 +220,7 @@ test "a recording can be viewed just before and after its upper levels catch up"
     }
   }
 
-  expect pyramid == pyramid_of(readings)
+  expect pyramid.stored() == pyramid_of(readings).stored()
 }
 
 // Returns the ranges that a view of 300,000 readings asks to read back.
