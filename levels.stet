@@ -140,9 +140,20 @@ fn catch_up(edit level: List<i16>, below: [i16]) {
 
 // Returns the pairs of the level whose buckets have `grid` readings, if there is one yet.
 pub fn Levels.with_bucket_size(self, grid: Size) -> [i16]? {
+  claim if result is some(level) {
+    grid % bucket_size == 0 and summarizes(level, @lowest(), grid / bucket_size)
+  }
+
   var size = bucket_size
-  for level in @levels {
+  for height, level in @levels {
+    invariant size % bucket_size == 0
+    invariant height == @levels.size or summarizes(@levels[height], @lowest(), size / bucket_size)
+
     if size == grid { return level }
+    proof if height + 1 < @levels.size {
+      scans.summaries_stack(@levels[height + 1], level, @lowest(), size / bucket_size)
+    }
+
     size *= fan_out
   }
 
@@ -153,17 +164,45 @@ pub fn Levels.with_bucket_size(self, grid: Size) -> [i16]? {
 // the run that don't fill a group, and leaves the middle to the level above.
 pub fn Levels.extent(self, first_bucket: Size, end_bucket: Size) -> Extent {
   require first_bucket <= end_bucket
+  claim end_bucket <= @lowest().size / 2
+  claim result == joined(@lowest()[2 * first_bucket..2 * end_bucket])
 
   var height = 0, from: Int = first_bucket, to: Int = @summarized().clamp(first_bucket, end_bucket)
   var extent = @scan(0, to, end_bucket)
+  proof @runs_meet(0, from, to, end_bucket)
   while to - from > longest_scan {
+    invariant 0 <= height < @levels.size and 0 <= from <= to <= @levels[height].size / 2
+    invariant height > 0 or from == to or to <= @summarized()
+    invariant both(extent, @run(height, from, to)) == @run(0, first_bucket, end_bucket)
+
     (first_group, end_group) = (from.ceil_div(fan_out), to / fan_out)
+    prove has_been_taken_in(@levels, height)
+    proof {
+      @runs_meet(height, from, first_group * fan_out, to)
+      @runs_meet(height, first_group * fan_out, end_group * fan_out, to)
+      scans.run_is_summarized(@levels[height + 1], @levels[height], fan_out, first_group, end_group)
+    }
+
     extent = extent.join(@scan(height, from, first_group * fan_out))
     extent = extent.join(@scan(height, end_group * fan_out, to))
     (height, from, to) = (height + 1, first_group, end_group)
   }
 
   extent.join(@scan(height, from, to))
+}
+
+// The extent of some of a level's buckets.
+spec fn Levels.run(self, height: Int, from: Int, to: Int) -> Extent {
+  require 0 <= height < @levels.size, 0 <= from <= to <= @levels[height].size / 2
+
+  joined(@levels[height][2 * from..2 * to])
+}
+
+proof fn Levels.runs_meet(self, height: Int, from: Int, middle: Int, to: Int) {
+  require 0 <= height < @levels.size, 0 <= from <= middle <= to <= @levels[height].size / 2
+  claim @run(height, from, to) == both(@run(height, from, middle), @run(height, middle, to))
+
+  scans.runs_join(@levels[height], 2 * from, 2 * middle, 2 * middle, 2 * to)
 }
 
 fn Levels.scan(self, height: Int, from: Int, to: Int) -> Extent {

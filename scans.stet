@@ -1,7 +1,7 @@
 // What a plain scan would find. The claims of every other module are written in these terms, and
 // none of this is built.
 
-import ./extents { Extent }
+import ./extents { Extent, bucket_size, fan_out }
 
 // The lowest and highest of some readings.
 pub spec fn scanned(readings: [i16]) -> Extent {
@@ -56,14 +56,14 @@ pub spec fn pair_of(pairs: [i16], index: Int) -> Extent {
 
 // The extent of the readings in one bucket of the lowest level.
 pub spec fn bucket(readings: [i16], index: Int) -> Extent {
-  require 0 <= index < readings.size / extents.bucket_size
+  require 0 <= index < readings.size / bucket_size
 
-  scanned(readings[index * extents.bucket_size..(index + 1) * extents.bucket_size])
+  scanned(readings[index * bucket_size..(index + 1) * bucket_size])
 }
 
 // There's a pair for each full bucket of the readings, which has its extent.
 pub spec fn has_buckets_of(pairs: [i16], readings: [i16]) -> Bool {
-  pairs.size == 2 * (readings.size / extents.bucket_size)
+  pairs.size == 2 * (readings.size / bucket_size)
     and every i in 0..pairs.size / 2 { pair_of(pairs, i) == bucket(readings, i) }
 }
 
@@ -87,5 +87,31 @@ pub proof fn run_is_summarized(above: [i16], below: [i16], count: Int, from: Int
     run_is_summarized(above, below, count, from, to - 1)
     runs_join(above, 2 * from, 2 * to - 2, 2 * to - 2, 2 * to)
     runs_join(below, 2 * from * count, 2 * (to - 1) * count, 2 * (to - 1) * count, 2 * to * count)
+  }
+}
+
+// So does a run of the lowest level's buckets, and their readings.
+pub proof fn run_has_its_readings(pairs: [i16], readings: [i16], from: Int, to: Int) {
+  require has_buckets_of(pairs, readings), 0 <= from <= to <= pairs.size / 2
+  claim joined(pairs[2 * from..2 * to]) == scanned(readings[from * bucket_size..to * bucket_size])
+  decreases to - from
+
+  if from < to {
+    run_has_its_readings(pairs, readings, from, to - 1)
+    runs_join(pairs, 2 * from, 2 * to - 2, 2 * to - 2, 2 * to)
+    last = (to - 1) * bucket_size
+    scans_join(readings, from * bucket_size, last, last, to * bucket_size)
+  }
+}
+
+pub proof fn summaries_stack(top: [i16], middle: [i16], bottom: [i16], count: Int) {
+  require summarizes(top, middle, fan_out), summarizes(middle, bottom, count)
+  claim summarizes(top, bottom, fan_out * count)
+
+  prove top.size * fan_out * count <= middle.size * count
+  prove every i in 0..top.size / 2 {
+    pair_of(top, i) == joined(bottom[2 * i * (fan_out * count)..2 * (i + 1) * (fan_out * count)])
+  } by {
+    run_is_summarized(middle, bottom, count, i * fan_out, (i + 1) * fan_out)
   }
 }
