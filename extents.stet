@@ -245,12 +245,35 @@ inline fn ragged_row(readings: [i16], from: Size, to: Size) -> Row {
   rows.paired(rows.only(lows, first, end, nothing.low), rows.only(highs, first, end, nothing.high))
 }
 
+// Like `bucket_row`, for the run from..to, which has `step` readings or one more.
+pub inline fn few_readings_row(readings: [i16], from: Size, to: Size, step: i16) -> Row {
+  require from + lanes <= readings.size, 0 < to <= readings.size
+  claim if 0 < step < lanes and step <= to - from <= step + 1 {
+    joined(result) == scanned(readings[from..to])
+  }
+
+  row = rows.padded(rows.load(readings, from), step, readings[to - 1])
+  rows.paired(row, row)
+}
+
 // Like `bucket_row`, for any run that fills a row.
 pub inline fn many_readings_row(readings: [i16]) -> Row {
   require readings.size >= lanes
+  claim joined(result) == scanned(readings)
 
   var lows = rows.load(readings, readings.size - lanes), highs = lows
   for at in 0..readings.size - lanes by lanes {
+    spec seen = both(scanned(readings[..at]), scanned(readings[readings.size - lanes..]))
+
+    invariant scanned(lows).low == seen.low and scanned(highs).high == seen.high
+
+    proof {
+      scans.scans_join(readings, 0, at, at, at + lanes)
+      if at + 2 * lanes >= readings.size {
+        scans.scans_join(readings, 0, at + lanes, readings.size - lanes, readings.size)
+      }
+    }
+
     row = rows.load(readings, at)
     (lows, highs) = (rows.least(lows, row), rows.greatest(highs, row))
   }
@@ -261,6 +284,9 @@ pub inline fn many_readings_row(readings: [i16]) -> Row {
 // Returns a row that has the `count` numbers at `from` in a list of pairs, and nothing else.
 pub inline fn few_buckets_row(pairs: [i16], from: Size, count: i16) -> Row {
   require from + lanes <= pairs.size
+  claim if 0 <= count <= lanes and count % 2 == 0 {
+    joined(result) == joined(pairs[from..from + count])
+  }
 
   pairs.prefetch(from + pairs_ahead)
   rows.padded(rows.load(pairs, from), count, nothing.low)

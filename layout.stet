@@ -42,6 +42,7 @@ pub fn Layout.column(self, index: Int) -> Span {
   claim @from <= result.from < result.to <= @to
   claim if index == 0 { result.from == @from }
   claim if index == @width - 1 { result.to == @to }
+  claim result.from == @edge(index) and result.to == max(@edge(index + 1), result.from + 1)
 
   // If there are more columns than readings, two boundaries can be equal. The column between them
   // shows the reading that it lies on.
@@ -51,6 +52,7 @@ pub fn Layout.column(self, index: Int) -> Span {
 
 fn Layout.boundary(self, index: Int) -> Size {
   require 0 <= index <= @width
+  claim result == @edge(index)
   claim -@grid < 2 * (result - @even_boundary(index)) <= @grid
   claim if index == 0 { result == @from }
   claim if index == @width { result == @to } else { @from <= result < @to }
@@ -64,7 +66,34 @@ fn Layout.boundary(self, index: Int) -> Size {
 }
 
 // Where even spacing would put a boundary, rounded down to a whole reading.
-pub spec fn Layout.even_boundary(self, index: Int) -> Int { @from + (@to - @from) * index / @width }
+pub spec fn Layout.even_boundary(self, index: Int) -> Int {
+  opaque
+
+  @from + (@to - @from) * index / @width
+}
+
+// Even spacing gives each column this many readings, or one more.
+pub spec fn Layout.step(self) -> Int {
+  opaque
+
+  (@to - @from) / @width
+}
+
+// The rule for boundaries: the range's own two ends, and otherwise the nearest multiple of the
+// grid.
+pub spec fn Layout.edge(self, index: Int) -> Int {
+  even = @even_boundary(index)
+  if index == 0 or index == @width { even } else { nearest_multiple(even, @grid) }
+}
+
+pub spec fn nearest_multiple(at: Int, grid: Int) -> Int {
+  opaque
+
+  require grid > 0
+  claim if grid == 1 { result == at }
+
+  (at + grid / 2) / grid * grid
+}
 
 proof fn leaves_room_at_the_ends(layout: Layout, index: Int) {
   require 0 < index < layout.width
@@ -80,6 +109,36 @@ proof fn even_columns_are_wide_enough(layout: Layout, index: Int) {
   claim size >= 0
   claim if layout.to - layout.from >= layout.width { size >= 1 }
   claim if layout.grid > 1 { size >= min_buckets_per_column * layout.grid }
+}
+
+pub proof fn Layout.even_boundaries_step(self, index: Int) {
+  require 0 <= index < @width
+
+  (from, to) = (@even_boundary(index), @even_boundary(index + 1))
+  claim @from <= from < @to and to <= @to
+  claim @step() <= to - from <= @step() + 1
+}
+
+pub proof fn Layout.edges_rise(self, index: Int) {
+  require 0 <= index < @width, @step() > 0
+  claim @from <= @edge(index) < @edge(index + 1) <= @to
+
+  even_columns_are_wide_enough(self, index)
+  prove @column(index).from == @edge(index)
+}
+
+// A column that's at neither end of the range covers whole buckets, about as many as a step does.
+pub proof fn Layout.covers_whole_buckets(self, index: Int, count: Int, limit: Int) {
+  require 0 < index < @width - 1
+
+  (first, end) = (@edge(index) / @grid, @edge(index + 1) / @grid)
+  claim @edge(index) == first * @grid and @edge(index + 1) == end * @grid and 0 <= first <= end
+  claim if @step() < count * @grid { end - first <= count } else { end - first >= count }
+  claim if @even_boundary(index + 1) <= limit * @grid { end <= limit }
+
+  @even_boundaries_step(index)
+  prove first == (@even_boundary(index) + @grid / 2) / @grid
+  prove end == (@even_boundary(index + 1) + @grid / 2) / @grid
 }
 
 // Columns go forward and leave no gap. They only overlap if there are too few readings to go round.

@@ -59,6 +59,10 @@ pub inline fn only(row: Row, from: i16, to: i16, blank: i16) -> Row {
 
 // Keeps the first `count` lanes, and puts `filler` in the others.
 pub inline fn padded(row: Row, count: i16, filler: i16) -> Row {
+  claim every k in 0..lanes {
+    result[k] == if k < count { row[k] } else { filler }
+  }
+
   var kept = row
   for k in 0..lanes {
     kept[k] = if i16(k) < count { row[k] } else { filler }

@@ -1,9 +1,10 @@
 // The loops that make a view's columns. Each adds to the columns that have been made so far.
 
 import cpu/simd512
-import ./extents
-import ./layout { Layout, Span }
+import ./extents { Extent }
+import ./layout { Layout }
 import ./rows { Row, lanes }
+import ./scans { joined, scanned }
 import ./spikes { Column }
 import ./walks { Walk }
 
@@ -12,17 +13,21 @@ import ./walks { Walk }
 pub simd fn over_readings(piece: [i16], origin: Size, layout: Layout, edit columns: List<Column>) {
   require layout.grid == 1, columns.size < layout.width
   require origin == layout.column(columns.size).from, origin + piece.size <= layout.to
-  tested claim follows(layout, columns, old columns)
-  tested claim every column in columns[old columns.size..] {
-    column.low == piece[column.from - origin..column.to - origin].min()
-      and column.high == piece[column.from - origin..column.to - origin].max()
-  }
+  claim follows(layout, columns, old columns)
+  claim shows_piece(columns, old columns.size, piece, origin)
+  claim columns.size == layout.width
+    or max(layout.edge(columns.size + 1), layout.edge(columns.size) + 1) > origin + piece.size
 
   simd512.enable()
   end = origin + piece.size
   var walk = Walk.new(layout, columns.size)
   if walk.step == 0 {
-    for _ in columns.size..layout.width {
+    for _index in columns.size..layout.width {
+      invariant _index == columns.size
+      invariant walk.layout == layout and walk.index == columns.size and walk.at >= origin
+      invariant follows(layout, columns, old columns)
+      invariant shows_piece(columns, old columns.size, piece, origin)
+
       if walk.at >= end { break }
       (from, reading) = (walk.at, piece[walk.at - origin])
       columns.push(Column { from, to: from + 1, low: reading, high: reading })
@@ -35,6 +40,10 @@ pub simd fn over_readings(piece: [i16], origin: Size, layout: Layout, edit colum
   // A column has `step` readings, or one more.
   if walk.step == 1 {
     while walk.at + 2 <= end {
+      invariant walk.layout == layout and walk.index == columns.size and walk.at >= origin
+      invariant follows(layout, columns, old columns)
+      invariant shows_piece(columns, old columns.size, piece, origin)
+
       from = walk.at
       to = walk.next()
       (first, last) = (piece[from - origin], piece[to - 1 - origin])
@@ -43,9 +52,14 @@ pub simd fn over_readings(piece: [i16], origin: Size, layout: Layout, edit colum
   } else if walk.step < lanes {
     step = i16(walk.step)
     by_fours(edit walk, end - lanes, 1, edit columns, (from, to) => {
-      row = rows.padded(rows.load(piece, from - origin), step, piece[to - 1 - origin])
-      rows.paired(row, row)
+      extents.few_readings_row(piece, from - origin, to - origin, step)
     })
+
+    prove every i in old columns.size..columns.size {
+      origin <= columns[i].from and step <= columns[i].to - columns[i].from <= step + 1
+    } by {
+      layout.even_boundaries_step(i)
+    }
   } else {
     by_fours(edit walk, end, 1, edit columns, (from, to) => {
       extents.many_readings_row(piece[from - origin..to - origin])
@@ -53,6 +67,10 @@ pub simd fn over_readings(piece: [i16], origin: Size, layout: Layout, edit colum
   }
 
   while columns.size < layout.width {
+    invariant walk.layout == layout and walk.index == columns.size and walk.at >= origin
+    invariant follows(layout, columns, old columns)
+    invariant shows_piece(columns, old columns.size, piece, origin)
+
     from = walk.at
     to = walk.next()
     if to > end { return }
@@ -65,11 +83,8 @@ pub simd fn over_readings(piece: [i16], origin: Size, layout: Layout, edit colum
 // the last few before the end of the level or of the range.
 pub simd fn over_buckets(level: [i16], layout: Layout, edit columns: List<Column>) {
   require layout.grid > 1, layout.grid.is_power_of_two(), 0 < columns.size < layout.width
-  tested claim follows(layout, columns, old columns)
-  tested claim every column in columns[old columns.size..] {
-    pairs = level[2 * column.from / layout.grid..2 * column.to / layout.grid]
-    extents.Extent { low: column.low, high: column.high } == extents.of_buckets(pairs)
-  }
+  claim follows(layout, columns, old columns) and columns.size < layout.width
+  claim every i in old columns.size..columns.size { shows_buckets(columns[i], level, layout.grid) }
 
   simd512.enable()
   grid = layout.grid
@@ -82,10 +97,18 @@ pub simd fn over_buckets(level: [i16], layout: Layout, edit columns: List<Column
     by_fours(edit walk, end, grid, edit columns, (from, to) => {
       extents.few_buckets_row(level, from >> shift, i16((to - from) >> shift))
     })
+
+    prove every i in old columns.size..columns.size { shows_buckets(columns[i], level, grid) } by {
+      shifts_to_its_pairs(layout, i, shift, level.size)
+    }
   } else {
     by_fours(edit walk, end, grid, edit columns, (from, to) => {
       extents.many_buckets_row(level[from >> shift..to >> shift])
     })
+
+    prove every i in old columns.size..columns.size { shows_buckets(columns[i], level, grid) } by {
+      shifts_to_its_pairs(layout, i, shift, level.size)
+    }
   }
 }
 
@@ -99,16 +122,46 @@ inline fn by_fours(
   row_of: fn(Size, Size) -> Row,
 ) {
   require walk.step > 0, grid.is_power_of_two()
+  proved require walk.index == columns.size, grid == walk.layout.grid, end <= walk.layout.to
+  proved require grid == 1 or (columns.size > 0 and end < walk.layout.to)
+  claim walk.layout == old walk.layout and walk.index == columns.size and walk.at >= old walk.at
+  claim walk.at == old walk.at or walk.at <= end
+  claim follows(walk.layout, columns, old columns)
+  claim every i in old columns.size..columns.size {
+    walk.layout.even_boundary(i + 1) <= end
+      and extent_of(columns[i]) == joined(row_of(columns[i].from, columns[i].to))
+  }
 
   last_start = end - 4 * (walk.step + 1)
   while walk.at <= last_start {
+    invariant walk.layout == old walk.layout
+      and walk.index == columns.size
+      and walk.at >= old walk.at
+    invariant follows(walk.layout, columns, old columns)
+    invariant every i in old columns.size..columns.size {
+      walk.layout.even_boundary(i + 1) <= end
+        and extent_of(columns[i]) == joined(row_of(columns[i].from, columns[i].to))
+    }
+
+    invariant walk.at == old walk.at or walk.at <= end
     decreases last_start - walk.at
 
+    spec (layout, first) = (walk.layout, walk.index)
     a = nearest(walk.at, grid)
     b = nearest(walk.next(), grid)
     c = nearest(walk.next(), grid)
     d = nearest(walk.next(), grid)
     e = nearest(walk.next(), grid)
+    prove a == layout.edge(first) and b == layout.edge(first + 1) and c == layout.edge(first + 2)
+    prove d == layout.edge(first + 3) and e == layout.edge(first + 4)
+    prove a < b < c < d < e by {
+      layout.edges_rise(first)
+      layout.edges_rise(first + 1)
+      layout.edges_rise(first + 2)
+      layout.edges_rise(first + 3)
+    }
+
+    prove every i in first..first + 4 { layout.even_boundary(i + 1) <= end } by { cases i - first }
     four = rows.fold_four(row_of(a, b), row_of(b, c), row_of(c, d), row_of(d, e))
 
     // One `extend` would be slower, as it stores the four and then waits to load them again.
@@ -121,6 +174,7 @@ inline fn by_fours(
 
 inline fn nearest(at: Size, grid: Size) -> Size {
   require grid.is_power_of_two()
+  claim result == layout.nearest_multiple(at, grid)
 
   (at + grid / 2) & ~(grid - 1)
 }
@@ -130,6 +184,50 @@ spec fn follows(layout: Layout, columns: [Column], before: [Column]) -> Bool {
   before.size <= columns.size <= layout.width
     and columns[..before.size] == before
     and every i in before.size..columns.size {
-      layout.column(i) == Span { from: columns[i].from, to: columns[i].to }
+      columns[i].from == layout.edge(i)
+        and columns[i].to == max(layout.edge(i + 1), layout.edge(i) + 1)
     }
+}
+
+// The columns from `first` on lie within the piece, and have the lows and highs of their readings.
+spec fn shows_piece(columns: [Column], first: Int, piece: [i16], origin: Int) -> Bool {
+  first >= 0 and every i in first..columns.size {
+    (from, to) = (columns[i].from - origin, columns[i].to - origin)
+    0 <= from <= to <= piece.size and extent_of(columns[i]) == scanned(piece[from..to])
+  }
+}
+
+pub spec fn extent_of(column: Column) -> Extent { Extent { low: column.low, high: column.high } }
+
+// The column covers whole buckets of `grid` readings, and has the extent of their pairs.
+pub spec fn shows_buckets(column: Column, level: [i16], grid: Int) -> Bool {
+  require grid > 0
+
+  (first, end) = (column.from / grid, column.to / grid)
+  column.from == first * grid
+    and column.to == end * grid
+    and 0 <= first <= end <= level.size / 2
+    and extent_of(column) == joined(level[2 * first..2 * end])
+}
+
+proof fn shifts_to_its_pairs(layout: Layout, index: Int, shift: Int, level_size: Int) {
+  require 0 < index < layout.width - 1, 0 <= shift < 62, layout.grid == 2 * (1 << shift)
+  require layout.even_boundary(index + 1) <= (level_size - lanes) / 2 * layout.grid
+
+  (from, to) = (layout.edge(index), layout.edge(index + 1))
+  (first, end) = (from / layout.grid, to / layout.grid)
+  claim from == first * layout.grid
+    and to == end * layout.grid
+    and 0 <= first < end <= (level_size - lanes) / 2
+  claim from >> shift == 2 * first
+    and to >> shift == 2 * end
+    and (to - from) >> shift == 2 * (end - first)
+  claim if layout.step() < rows.pairs_per_row * layout.grid {
+    end - first <= rows.pairs_per_row
+  } else {
+    end - first >= rows.pairs_per_row
+  }
+
+  layout.covers_whole_buckets(index, rows.pairs_per_row, (level_size - lanes) / 2)
+  layout.edges_rise(index)
 }
