@@ -20,6 +20,8 @@ pub type Layout {
   pub readonly grid: Size,
 } where from < to and width >= 1 and grid >= 1
   claim @grid == 1 or min_buckets_per_column * @grid * @width <= @to - @from
+  claim @grid == 1 or (@grid % extents.bucket_size == 0 and @grid.is_power_of_two())
+  claim @grid > 1 or @step() < min_buckets_per_column * extents.bucket_size
 
 // Uses the largest buckets that suit the columns, so that each column has only a few to look at.
 pub fn Layout.new(from: Size, to: Size, width: Int) -> Layout {
@@ -122,6 +124,7 @@ pub proof fn Layout.even_boundaries_step(self, index: Int) {
 pub proof fn Layout.edges_rise(self, index: Int) {
   require 0 <= index < @width, @step() > 0
   claim @from <= @edge(index) < @edge(index + 1) <= @to
+  claim if @grid > 1 { @edge(index + 1) - @edge(index) >= @grid }
 
   even_columns_are_wide_enough(self, index)
   prove @column(index).from == @edge(index)

@@ -80,12 +80,50 @@ pub fn Pyramid.columns<E>(
   width: Int,
   read: fn(Size, Size) -> List<i16> fails E,
 ) -> List<Column> fails ViewError | E {
+  // The columns cover the range, and where they meet depends on nothing but the request.
+  claim if succeeds and from == to { result.size == 0 }
+  claim if succeeds and from < to {
+    sweeps.follows(Layout.new(from, to, width), result, []) and result.size == width
+  }
+
+  // Each has the low and high that a plain scan of its readings would find.
+  claim if succeeds and reads_were_true(@readings) { are_exact(result, @readings) }
+
   if not (0 <= from <= to <= @size) { fail ViewError.bad_range(from, to, @size) }
   if width < 1 { fail ViewError.bad_width(width) }
   if from == to { return [] }
 
   layout = Layout.new(from, to, width)
-  if layout.grid == 1 { close_view(layout, read) } else { @wide_view(layout, read) }
+  if layout.grid == 1 { close_view(layout, read, @readings) } else { @wide_view(layout, read) }
+}
+
+// Each call of `read` so far has returned the readings that it was asked for.
+spec fn reads_were_true(readings: [i16]) -> Bool {
+  every read_exactly(from, to, _) returned got {
+    from <= to <= readings.size and got == readings[from..to]
+  }
+}
+
+spec fn are_exact(columns: [Column], readings: [i16]) -> Bool {
+  every i in 0..columns.size { is_exact(columns[i], readings) }
+}
+
+spec fn is_exact(column: Column, readings: [i16]) -> Bool {
+  column.from <= column.to <= readings.size
+    and sweeps.extent_of(column) == scanned(readings[column.from..column.to])
+}
+
+// Such a column has the extent of its readings, if `level` summarizes them.
+proof fn Pyramid.swept_column_is_exact(self, column: Column, level: [i16], grid: Int) {
+  require grid % bucket_size == 0, scans.summarizes(level, @levels.lowest(), grid / bucket_size)
+  require sweeps.shows_buckets(column, level, grid)
+  claim is_exact(column, @readings)
+
+  (first, end, count) = (column.from / grid, column.to / grid, grid / bucket_size)
+  prove first * count <= end * count <= @levels.lowest().size / 2
+  prove column.from == first * count * bucket_size and column.to == end * count * bucket_size
+  scans.run_is_summarized(level, @levels.lowest(), count, first, end)
+  scans.run_has_its_readings(@levels.lowest(), @readings, first * count, end * count)
 }
 
 // Takes most columns from one level. The first and the last few are looked up one at a time, as are
@@ -95,9 +133,20 @@ fn Pyramid.wide_view<E>(
   layout: Layout,
   read: fn(Size, Size) -> List<i16> fails E,
 ) -> List<Column> fails ViewError | E {
+  proved require layout.to <= @size, layout.grid >= bucket_size
+  claim if succeeds {
+    sweeps.follows(layout, result, []) and result.size == layout.width
+  }
+
+  claim if succeeds and reads_were_true(@readings) { are_exact(result, @readings) }
+
   var columns = List<Column>()
   columns.reserve_exact(layout.width)
   while columns.size < layout.width {
+    invariant sweeps.follows(layout, columns, [])
+    invariant if reads_were_true(@readings) { are_exact(columns, @readings) }
+
+    proof layout.edges_rise(columns.size)
     span = layout.column(columns.size)
     extent = @extent(span, read)
     columns.push(Column { from: span.from, to: span.to, low: extent.low, high: extent.high })
@@ -105,6 +154,9 @@ fn Pyramid.wide_view<E>(
         and layout.width > 1
         and @levels.with_bucket_size(layout.grid) is some(level) {
       sweeps.over_buckets(level, layout, edit columns)
+      prove every i in 1..columns.size { is_exact(columns[i], @readings) } by {
+        @swept_column_is_exact(columns[i], level, layout.grid)
+      }
     }
   }
 
@@ -115,7 +167,18 @@ fn Pyramid.wide_view<E>(
 // a bucket, so only its first and last columns read anything back.
 fn Pyramid.extent<E>(self, span: Span, read: fn(Size, Size) -> List<i16> fails E) -> Extent
     fails ViewError | E {
+  proved require span.from + bucket_size <= span.to <= @size
+  claim if succeeds and reads_were_true(@readings) {
+    result == scanned(@readings[span.from..span.to])
+  }
+
   (from, to) = (span.from.round_up(bucket_size), span.to.round_down(bucket_size))
+  proof {
+    scans.run_has_its_readings(@levels.lowest(), @readings, from / bucket_size, to / bucket_size)
+    scans.scans_join(@readings, span.from, from, from, to)
+    scans.scans_join(@readings, span.from, to, to, span.to)
+  }
+
   var extent = @levels.extent(from / bucket_size, to / bucket_size)
   if span.from < from {
     extent = extent.join(extents.of_readings(read_exactly(span.from, from, read)))
@@ -130,10 +193,22 @@ fn Pyramid.extent<E>(self, span: Span, read: fn(Size, Size) -> List<i16> fails E
 }
 
 // Scans the raw readings, which it reads a piece at a time.
-fn close_view<E>(layout: Layout, read: fn(Size, Size) -> List<i16> fails E) -> List<Column>
-    fails ViewError | E {
+fn close_view<E>(
+  layout: Layout,
+  read: fn(Size, Size) -> List<i16> fails E,
+  readings: ProofOnly<List<i16>>,
+) -> List<Column> fails ViewError | E {
+  claim if succeeds {
+    sweeps.follows(layout, result, []) and result.size == layout.width
+  }
+
+  claim if succeeds and reads_were_true(readings) { are_exact(result, readings) }
+
   var columns = List<Column>()
   while columns.size < layout.width {
+    invariant sweeps.follows(layout, columns, [])
+    invariant if reads_were_true(readings) { are_exact(columns, readings) }
+
     made = columns.size
     from = layout.column(made).from
     piece = read_exactly(from, min(from + max_read, layout.to), read)
@@ -147,6 +222,8 @@ fn close_view<E>(layout: Layout, read: fn(Size, Size) -> List<i16> fails E) -> L
 
 fn read_exactly<E>(from: Size, to: Size, read: fn(Size, Size) -> List<i16> fails E) -> List<i16>
     fails ViewError | E {
+  claim if succeeds { result.size == to - from }
+
   readings = read(from, to)
   if readings.size != to - from { fail ViewError.wrong_count(to - from, readings.size) }
   readings

@@ -14,7 +14,7 @@ pub simd fn over_readings(piece: [i16], origin: Size, layout: Layout, edit colum
   require layout.grid == 1, columns.size < layout.width
   require origin == layout.column(columns.size).from, origin + piece.size <= layout.to
   claim follows(layout, columns, old columns)
-  claim shows_piece(columns, old columns.size, piece, origin)
+  claim every i in old columns.size..columns.size { shows_readings(columns[i], piece, origin) }
   claim columns.size == layout.width
     or max(layout.edge(columns.size + 1), layout.edge(columns.size) + 1) > origin + piece.size
 
@@ -26,7 +26,9 @@ pub simd fn over_readings(piece: [i16], origin: Size, layout: Layout, edit colum
       invariant _index == columns.size
       invariant walk.layout == layout and walk.index == columns.size and walk.at >= origin
       invariant follows(layout, columns, old columns)
-      invariant shows_piece(columns, old columns.size, piece, origin)
+      invariant every i in old columns.size..columns.size {
+        shows_readings(columns[i], piece, origin)
+      }
 
       if walk.at >= end { break }
       (from, reading) = (walk.at, piece[walk.at - origin])
@@ -42,7 +44,9 @@ pub simd fn over_readings(piece: [i16], origin: Size, layout: Layout, edit colum
     while walk.at + 2 <= end {
       invariant walk.layout == layout and walk.index == columns.size and walk.at >= origin
       invariant follows(layout, columns, old columns)
-      invariant shows_piece(columns, old columns.size, piece, origin)
+      invariant every i in old columns.size..columns.size {
+        shows_readings(columns[i], piece, origin)
+      }
 
       from = walk.at
       to = walk.next()
@@ -56,20 +60,34 @@ pub simd fn over_readings(piece: [i16], origin: Size, layout: Layout, edit colum
     })
 
     prove every i in old columns.size..columns.size {
-      origin <= columns[i].from and step <= columns[i].to - columns[i].from <= step + 1
+      shows_readings(columns[i], piece, origin)
     } by {
       layout.even_boundaries_step(i)
+      (from, to) = (columns[i].from - origin, columns[i].to - origin)
+      prove 0 <= from and step <= to - from <= step + 1 and to <= piece.size - lanes
+      prove extent_of(columns[i]) == joined(extents.few_readings_row(piece, from, to, step))
     }
   } else {
     by_fours(edit walk, end, 1, edit columns, (from, to) => {
       extents.many_readings_row(piece[from - origin..to - origin])
     })
+
+    prove every i in old columns.size..columns.size {
+      shows_readings(columns[i], piece, origin)
+    } by {
+      layout.even_boundaries_step(i)
+      (from, to) = (columns[i].from - origin, columns[i].to - origin)
+      prove 0 <= from and from + lanes <= to <= piece.size
+      prove extent_of(columns[i]) == joined(extents.many_readings_row(piece[from..to]))
+    }
   }
 
   while columns.size < layout.width {
     invariant walk.layout == layout and walk.index == columns.size and walk.at >= origin
     invariant follows(layout, columns, old columns)
-    invariant shows_piece(columns, old columns.size, piece, origin)
+    invariant every i in old columns.size..columns.size {
+      shows_readings(columns[i], piece, origin)
+    }
 
     from = walk.at
     to = walk.next()
@@ -128,7 +146,8 @@ inline fn by_fours(
   claim walk.at == old walk.at or walk.at <= end
   claim follows(walk.layout, columns, old columns)
   claim every i in old columns.size..columns.size {
-    walk.layout.even_boundary(i + 1) <= end
+    old walk.at <= walk.layout.even_boundary(i)
+      and walk.layout.even_boundary(i + 1) <= end
       and extent_of(columns[i]) == joined(row_of(columns[i].from, columns[i].to))
   }
 
@@ -139,7 +158,8 @@ inline fn by_fours(
       and walk.at >= old walk.at
     invariant follows(walk.layout, columns, old columns)
     invariant every i in old columns.size..columns.size {
-      walk.layout.even_boundary(i + 1) <= end
+      old walk.at <= walk.layout.even_boundary(i)
+        and walk.layout.even_boundary(i + 1) <= end
         and extent_of(columns[i]) == joined(row_of(columns[i].from, columns[i].to))
     }
 
@@ -161,7 +181,12 @@ inline fn by_fours(
       layout.edges_rise(first + 3)
     }
 
-    prove every i in first..first + 4 { layout.even_boundary(i + 1) <= end } by { cases i - first }
+    prove every i in first..first + 4 {
+      old walk.at <= layout.even_boundary(i) and layout.even_boundary(i + 1) <= end
+    } by {
+      cases i - first
+    }
+
     four = rows.fold_four(row_of(a, b), row_of(b, c), row_of(c, d), row_of(d, e))
 
     // One `extend` would be slower, as it stores the four and then waits to load them again.
@@ -180,7 +205,7 @@ inline fn nearest(at: Size, grid: Size) -> Size {
 }
 
 // The columns that were there are unchanged, and each new one covers what the layout says.
-spec fn follows(layout: Layout, columns: [Column], before: [Column]) -> Bool {
+pub spec fn follows(layout: Layout, columns: [Column], before: [Column]) -> Bool {
   before.size <= columns.size <= layout.width
     and columns[..before.size] == before
     and every i in before.size..columns.size {
@@ -189,12 +214,10 @@ spec fn follows(layout: Layout, columns: [Column], before: [Column]) -> Bool {
     }
 }
 
-// The columns from `first` on lie within the piece, and have the lows and highs of their readings.
-spec fn shows_piece(columns: [Column], first: Int, piece: [i16], origin: Int) -> Bool {
-  first >= 0 and every i in first..columns.size {
-    (from, to) = (columns[i].from - origin, columns[i].to - origin)
-    0 <= from <= to <= piece.size and extent_of(columns[i]) == scanned(piece[from..to])
-  }
+// The column lies within the piece, and has the low and high of its readings.
+pub spec fn shows_readings(column: Column, piece: [i16], origin: Int) -> Bool {
+  (from, to) = (column.from - origin, column.to - origin)
+  0 <= from <= to <= piece.size and extent_of(column) == scanned(piece[from..to])
 }
 
 pub spec fn extent_of(column: Column) -> Extent { Extent { low: column.low, high: column.high } }

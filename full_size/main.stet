@@ -97,7 +97,13 @@ fn check_past_32_bits() {
   pyramid.add([-9])
   for _ in 0..100 { pyramid.add(quiet) }
 
-  columns = pyramid.columns(0, pyramid.size, 1000, (_, _) => panic("the whole view read back"))
+  var reads = 0
+  columns = pyramid.columns(0, pyramid.size, 1000, (from, to) => {
+    reads += 1
+    quiet[..to - from]
+  })
+
+  if reads > 0 { panic("the whole view read back") }
   for column in columns {
     low: i16 = if column.from <= spike_at < column.to { -9 } else { 0 }
     if column.low != low or column.high != 0 { panic("past 32 bits: {column} is wrong") }
