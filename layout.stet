@@ -145,14 +145,14 @@ pub proof fn Layout.covers_whole_buckets(self, index: Int, count: Int, limit: In
 }
 
 // Columns go forward and leave no gap. They only overlap if there are too few readings to go round.
-pub proof fn neighbors_meet(layout: Layout, index: Int) {
-  require 0 <= index < layout.width - 1
+pub proof fn Layout.neighbors_meet(self, index: Int) {
+  require 0 <= index < @width - 1
 
-  (left, right) = (layout.column(index), layout.column(index + 1))
+  (left, right) = (@column(index), @column(index + 1))
   claim left.from <= right.from <= left.to
-  claim if layout.to - layout.from >= layout.width { right.from == left.to }
+  claim if @to - @from >= @width { right.from == left.to }
 
-  even_columns_are_wide_enough(layout, index)
+  even_columns_are_wide_enough(self, index)
 }
 
 // A column starts within an eighth of a column of where even spacing would start it.
@@ -185,7 +185,7 @@ proof fn is_in_a_later_column(layout: Layout, reading: Int, first: Int) {
   decreases layout.width - first
 
   if layout.column(first).to <= reading {
-    neighbors_meet(layout, first)
+    layout.neighbors_meet(first)
     is_in_a_later_column(layout, reading, first + 1)
   }
 }

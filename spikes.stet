@@ -80,11 +80,26 @@ pub fn Pyramid.columns<E>(
   width: Int,
   read: fn(Size, Size) -> List<i16> fails E,
 ) -> List<Column> fails ViewError | E {
-  // The columns cover the range, and where they meet depends on nothing but the request.
-  claim if succeeds and from == to { result.size == 0 }
-  claim if succeeds and from < to {
-    sweeps.follows(Layout.new(from, to, width), result, []) and result.size == width
+  spec size = @size
+
+  // A bad request is refused, and any other is answered unless a read fails or is the wrong size.
+  claim if not (0 <= from <= to <= @size) {
+    fails ViewError.bad_range(from, to, size)
+  } else if width < 1 {
+    fails ViewError.bad_width(width)
+  } else {
+    succeeds or read_exactly failed _
   }
+
+  claim if succeeds { read_exactly never failed }
+
+  // The columns cover the range, and where they meet depends on nothing but the request.
+  claim if succeeds {
+    result.size == if from == to { 0 } else { width }
+  }
+
+  claim if succeeds and from < to { covers(result, from, to) }
+  claim if succeeds and from < to { sweeps.follows(Layout.new(from, to, width), result, []) }
 
   // Each has the low and high that a plain scan of its readings would find.
   claim if succeeds and reads_were_true(@readings) { are_exact(result, @readings) }
@@ -94,7 +109,52 @@ pub fn Pyramid.columns<E>(
   if from == to { return [] }
 
   layout = Layout.new(from, to, width)
-  if layout.grid == 1 { close_view(layout, read, @readings) } else { @wide_view(layout, read) }
+  columns = if layout.grid == 1 {
+    close_view(layout, read, @readings)
+  } else {
+    @wide_view(layout, read)
+  }
+
+  proof layout_covers_its_range(layout, columns)
+  columns
+}
+
+// The columns go from one end of the range to the other, in order, and none is empty. Each starts
+// where the one before it ends, or if there are too few readings, may show the same one again.
+pub spec fn covers(columns: [Column], from: Int, to: Int) -> Bool {
+  is_crowded = to - from < columns.size
+  columns.size > 0
+    and columns[0].from == from
+    and columns[columns.size - 1].to == to
+    and (every column in columns {
+      from <= column.from < column.to <= to and (column.to == column.from + 1 or not is_crowded)
+    })
+    and every i in 1..columns.size {
+      columns[i].from == columns[i - 1].to
+        or (is_crowded and columns[i].from == columns[i - 1].from)
+    }
+}
+
+proof fn layout_covers_its_range(layout: Layout, columns: [Column]) {
+  require sweeps.follows(layout, columns, []), columns.size == layout.width
+  claim covers(columns, layout.from, layout.to)
+
+  prove every i in 0..columns.size {
+    layout.column(i) == Span { from: columns[i].from, to: columns[i].to }
+  }
+
+  prove every i in 0..columns.size {
+    if layout.to - layout.from < columns.size { columns[i].to == columns[i].from + 1 }
+  } by {
+    layout.even_boundaries_step(i)
+  }
+
+  prove every i in 1..columns.size {
+    columns[i - 1].from <= columns[i].from <= columns[i - 1].to
+      and (layout.to - layout.from < columns.size or columns[i].from == columns[i - 1].to)
+  } by {
+    layout.neighbors_meet(i - 1)
+  }
 }
 
 // Each call of `read` so far has returned the readings that it was asked for.
@@ -134,6 +194,7 @@ fn Pyramid.wide_view<E>(
   read: fn(Size, Size) -> List<i16> fails E,
 ) -> List<Column> fails ViewError | E {
   proved require layout.to <= @size, layout.grid >= bucket_size
+  claim if succeeds { read_exactly never failed } else { read_exactly failed _ }
   claim if succeeds {
     sweeps.follows(layout, result, []) and result.size == layout.width
   }
@@ -143,7 +204,7 @@ fn Pyramid.wide_view<E>(
   var columns = List<Column>()
   columns.reserve_exact(layout.width)
   while columns.size < layout.width {
-    invariant sweeps.follows(layout, columns, [])
+    invariant sweeps.follows(layout, columns, []) and read_exactly never failed
     invariant if reads_were_true(@readings) { are_exact(columns, @readings) }
 
     proof layout.edges_rise(columns.size)
@@ -168,6 +229,7 @@ fn Pyramid.wide_view<E>(
 fn Pyramid.extent<E>(self, span: Span, read: fn(Size, Size) -> List<i16> fails E) -> Extent
     fails ViewError | E {
   proved require span.from + bucket_size <= span.to <= @size
+  claim if succeeds { read_exactly never failed } else { read_exactly failed _ }
   claim if succeeds and reads_were_true(@readings) {
     result == scanned(@readings[span.from..span.to])
   }
@@ -198,6 +260,7 @@ fn close_view<E>(
   read: fn(Size, Size) -> List<i16> fails E,
   readings: ProofOnly<List<i16>>,
 ) -> List<Column> fails ViewError | E {
+  claim if succeeds { read_exactly never failed } else { read_exactly failed _ }
   claim if succeeds {
     sweeps.follows(layout, result, []) and result.size == layout.width
   }
@@ -206,7 +269,7 @@ fn close_view<E>(
 
   var columns = List<Column>()
   while columns.size < layout.width {
-    invariant sweeps.follows(layout, columns, [])
+    invariant sweeps.follows(layout, columns, []) and read_exactly never failed
     invariant if reads_were_true(readings) { are_exact(columns, readings) }
 
     made = columns.size
@@ -223,6 +286,13 @@ fn close_view<E>(
 fn read_exactly<E>(from: Size, to: Size, read: fn(Size, Size) -> List<i16> fails E) -> List<i16>
     fails ViewError | E {
   claim if succeeds { result.size == to - from }
+  claim if read(from, to) returns got {
+    if got.size == to - from {
+      succeeds and result == got
+    } else {
+      fails ViewError.wrong_count(to - from, got.size)
+    }
+  }
 
   readings = read(from, to)
   if readings.size != to - from { fail ViewError.wrong_count(to - from, readings.size) }
