@@ -130,6 +130,15 @@ pub proof fn Layout.edges_rise(self, index: Int) {
   prove @column(index).from == @edge(index)
 }
 
+pub proof fn Layout.inner_edges_split_no_bucket(self, index: Int) {
+  claim if @grid > 1 and 0 < index < @width { @edge(index) % extents.bucket_size == 0 }
+
+  (buckets, count) = ((@even_boundary(index) + @grid / 2) / @grid, @grid / extents.bucket_size)
+  prove if @grid > 1 and 0 < index < @width {
+    @edge(index) == buckets * count * extents.bucket_size
+  }
+}
+
 // A column that's at neither end of the range covers whole buckets, about as many as a step does.
 pub proof fn Layout.covers_whole_buckets(self, index: Int, count: Int, limit: Int) {
   require 0 < index < @width - 1

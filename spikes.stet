@@ -104,6 +104,15 @@ pub fn Pyramid.columns<E>(
   // Each has the low and high that a plain scan of its readings would find.
   claim if succeeds and reads_were_true(@readings) { are_exact(result, @readings) }
 
+  // A close view reads its range back in large pieces. A wide one reads only its ragged ends.
+  claim before read_exactly(a, b, _) { from <= a < b <= to and b - a <= 65_536 }
+  claim before read_exactly(a, b, _) {
+    to - from < 1024 * width or is_ragged_end(a, b, from, to, size)
+  }
+
+  claim read_exactly.calls.size
+    <= if to - from < 1024 * width { 1 + max(to - from, 0) / 64_512 } else { 2 }
+
   if not (0 <= from <= to <= @size) { fail ViewError.bad_range(from, to, @size) }
   if width < 1 { fail ViewError.bad_width(width) }
   if from == to { return [] }
@@ -164,6 +173,11 @@ spec fn reads_were_true(readings: [i16]) -> Bool {
   }
 }
 
+// The readings a..b are part of a bucket at one end of from..to, which isn't the recording's end.
+spec fn is_ragged_end(a: Int, b: Int, from: Int, to: Int, size: Int) -> Bool {
+  b - a < 256 and ((a == from and from > 0) or (b == to and to < size))
+}
+
 spec fn are_exact(columns: [Column], readings: [i16]) -> Bool {
   every i in 0..columns.size { is_exact(columns[i], readings) }
 }
@@ -195,6 +209,11 @@ fn Pyramid.wide_view<E>(
 ) -> List<Column> fails ViewError | E {
   proved require layout.to <= @size, layout.grid >= bucket_size
   claim if succeeds { read_exactly never failed } else { read_exactly failed _ }
+  claim read_exactly.calls.size <= 2
+  claim before read_exactly(a, b, _) {
+    layout.from <= a < b <= layout.to and is_ragged_end(a, b, layout.from, layout.to, @size)
+  }
+
   claim if succeeds {
     sweeps.follows(layout, result, []) and result.size == layout.width
   }
@@ -206,8 +225,14 @@ fn Pyramid.wide_view<E>(
   while columns.size < layout.width {
     invariant sweeps.follows(layout, columns, []) and read_exactly never failed
     invariant if reads_were_true(@readings) { are_exact(columns, @readings) }
+    invariant read_exactly.calls.size <= Int(columns.size > 0) + Int(columns.size == layout.width)
 
-    proof layout.edges_rise(columns.size)
+    proof {
+      layout.edges_rise(columns.size)
+      layout.inner_edges_split_no_bucket(columns.size)
+      layout.inner_edges_split_no_bucket(columns.size + 1)
+    }
+
     span = layout.column(columns.size)
     extent = @extent(span, read)
     columns.push(Column { from: span.from, to: span.to, low: extent.low, high: extent.high })
@@ -230,6 +255,8 @@ fn Pyramid.extent<E>(self, span: Span, read: fn(Size, Size) -> List<i16> fails E
     fails ViewError | E {
   proved require span.from + bucket_size <= span.to <= @size
   claim if succeeds { read_exactly never failed } else { read_exactly failed _ }
+  claim read_exactly.calls.size
+    <= Int(span.from % bucket_size != 0) + Int(span.to % bucket_size != 0)
   claim if succeeds and reads_were_true(@readings) {
     result == scanned(@readings[span.from..span.to])
   }
@@ -260,7 +287,9 @@ fn close_view<E>(
   read: fn(Size, Size) -> List<i16> fails E,
   readings: ProofOnly<List<i16>>,
 ) -> List<Column> fails ViewError | E {
+  proved require layout.grid == 1
   claim if succeeds { read_exactly never failed } else { read_exactly failed _ }
+  claim read_exactly.calls.size <= 1 + (layout.to - layout.from) / (max_read - 1024)
   claim if succeeds {
     sweeps.follows(layout, result, []) and result.size == layout.width
   }
@@ -271,12 +300,16 @@ fn close_view<E>(
   while columns.size < layout.width {
     invariant sweeps.follows(layout, columns, []) and read_exactly never failed
     invariant if reads_were_true(readings) { are_exact(columns, readings) }
+    invariant read_exactly.calls.size <= 1 + (layout.to - layout.from) / (max_read - 1024)
+    invariant columns.size == layout.width
+      or read_exactly.calls.size * (max_read - 1024) <= layout.edge(columns.size) - layout.from
 
     made = columns.size
     from = layout.column(made).from
     piece = read_exactly(from, min(from + max_read, layout.to), read)
     columns.reserve_exact(layout.width - made)
     sweeps.over_readings(piece, from, layout, edit columns)
+    proof if columns.size < layout.width { layout.even_boundaries_step(columns.size) }
     if columns.size <= made { panic("a piece is longer than any column that's read raw") }
   }
 
