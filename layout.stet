@@ -18,15 +18,16 @@ pub type Layout {
   pub readonly to: Size,
   pub readonly width: Int,
   pub readonly grid: Size,
-} where from < to and width >= 1 and grid >= 1
+} where from < to and width >= 1 and grid.is_power_of_two()
   claim @grid == 1 or min_buckets_per_column * @grid * @width <= @to - @from
-  claim @grid == 1 or (@grid % extents.bucket_size == 0 and @grid.is_power_of_two())
+  claim @grid == 1 or @grid % extents.bucket_size == 0
   claim @grid > 1 or @step() < min_buckets_per_column * extents.bucket_size
 
 // Uses the largest buckets that suit the columns, so that each column has only a few to look at.
 pub fn Layout.new(from: Size, to: Size, width: Int) -> Layout {
   require from < to, width >= 1
   claim result.from == from and result.to == to and result.width == width
+  claim (result.grid == 1) == (to - from < min_buckets_per_column * extents.bucket_size * width)
 
   largest_grid = (to - from) / width / min_buckets_per_column
   var grid: Size = 1, next = extents.bucket_size

@@ -67,7 +67,7 @@ pub inline fn Levels.add(edit self, chunk: [i16], filled: Size, unfinished: Exte
   )
   claim result == scanned(chunk[chunk.size - (filled + chunk.size) % bucket_size..])
 
-  done = @size(0)
+  done = @size()
   left_over = if chunk.size < min_parallel_readings {
     extents.append_buckets(chunk, bucket_size - filled, unfinished, edit @levels[0])
   } else {
@@ -163,8 +163,7 @@ pub fn Levels.with_bucket_size(self, grid: Size) -> [i16]? {
 // Returns the extent of a run of the lowest level's buckets. At each level it scans the two ends of
 // the run that don't fill a group, and leaves the middle to the level above.
 pub fn Levels.extent(self, first_bucket: Size, end_bucket: Size) -> Extent {
-  require first_bucket <= end_bucket
-  claim end_bucket <= @lowest().size / 2
+  proved require first_bucket <= end_bucket <= @lowest().size / 2
   claim result == joined(@lowest()[2 * first_bucket..2 * end_bucket])
 
   var height = 0, from: Int = first_bucket, to: Int = @summarized().clamp(first_bucket, end_bucket)
@@ -206,11 +205,13 @@ proof fn Levels.runs_meet(self, height: Int, from: Int, middle: Int, to: Int) {
 }
 
 fn Levels.scan(self, height: Int, from: Int, to: Int) -> Extent {
+  proved require 0 <= height < @levels.size, 0 <= from <= to <= @levels[height].size / 2
+
   extents.of_buckets(@levels[height][2 * from..2 * to])
 }
 
-// How many buckets a level has.
-fn Levels.size(self, height: Int) -> Size { @levels[height].size / 2 }
+// How many buckets the lowest level has.
+fn Levels.size(self) -> Size { @levels[0].size / 2 }
 
 // How many of the lowest level's buckets the level above has taken in.
-fn Levels.summarized(self) -> Size { @size(0).round_down(batch) }
+fn Levels.summarized(self) -> Size { @size().round_down(batch) }

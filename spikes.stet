@@ -3,6 +3,9 @@
 
 pub module
 
+// `must not panic` would also cover each caller's `read`.
+must only panic explicitly
+
 import ./extents { Extent, bucket_size }
 import ./layout { Layout, Span }
 import ./levels { Levels }
@@ -58,6 +61,8 @@ pub fn Pyramid.new() -> Pyramid {
 // Adds the recording's next readings. A chunk can have any size, and isn't needed after the call.
 pub fn Pyramid.add(edit self, chunk: [i16]) {
   claim @readings == old @readings + chunk
+  claim never panics
+  claim terminates
 
   filled = @size % bucket_size
   @readings = proof_only(@readings + chunk)
@@ -81,6 +86,8 @@ pub fn Pyramid.columns<E>(
   read: fn(Size, Size) -> List<i16> fails E,
 ) -> List<Column> fails ViewError | E {
   spec size = @size
+
+  claim terminates
 
   // A bad request is refused, and any other is answered unless a read fails or is the wrong size.
   claim if not (0 <= from <= to <= @size) {
@@ -207,7 +214,8 @@ fn Pyramid.wide_view<E>(
   layout: Layout,
   read: fn(Size, Size) -> List<i16> fails E,
 ) -> List<Column> fails ViewError | E {
-  proved require layout.to <= @size, layout.grid >= bucket_size
+  require layout.grid > 1
+  proved require layout.to <= @size
   claim if succeeds { read_exactly never failed } else { read_exactly failed _ }
   claim read_exactly.calls.size <= 2
   claim before read_exactly(a, b, _) {
@@ -287,7 +295,8 @@ fn close_view<E>(
   read: fn(Size, Size) -> List<i16> fails E,
   readings: ProofOnly<List<i16>>,
 ) -> List<Column> fails ViewError | E {
-  proved require layout.grid == 1
+  require layout.grid == 1
+  claim terminates
   claim if succeeds { read_exactly never failed } else { read_exactly failed _ }
   claim read_exactly.calls.size <= 1 + (layout.to - layout.from) / (max_read - 1024)
   claim if succeeds {
@@ -303,14 +312,15 @@ fn close_view<E>(
     invariant read_exactly.calls.size <= 1 + (layout.to - layout.from) / (max_read - 1024)
     invariant columns.size == layout.width
       or read_exactly.calls.size * (max_read - 1024) <= layout.edge(columns.size) - layout.from
+    decreases layout.width - columns.size
 
     made = columns.size
+    proof layout.even_boundaries_step(made)
     from = layout.column(made).from
     piece = read_exactly(from, min(from + max_read, layout.to), read)
     columns.reserve_exact(layout.width - made)
     sweeps.over_readings(piece, from, layout, edit columns)
     proof if columns.size < layout.width { layout.even_boundaries_step(columns.size) }
-    if columns.size <= made { panic("a piece is longer than any column that's read raw") }
   }
 
   columns
@@ -318,6 +328,7 @@ fn close_view<E>(
 
 fn read_exactly<E>(from: Size, to: Size, read: fn(Size, Size) -> List<i16> fails E) -> List<i16>
     fails ViewError | E {
+  require from <= to
   claim if succeeds { result.size == to - from }
   claim if read(from, to) returns got {
     if got.size == to - from {

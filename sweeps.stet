@@ -100,7 +100,8 @@ pub simd fn over_readings(piece: [i16], origin: Size, layout: Layout, edit colum
 // Adds the next columns from the level whose buckets are the size of the layout's grid. It leaves
 // the last few before the end of the level or of the range.
 pub simd fn over_buckets(level: [i16], layout: Layout, edit columns: List<Column>) {
-  require layout.grid > 1, layout.grid.is_power_of_two(), 0 < columns.size < layout.width
+  require layout.grid > 1, 0 < columns.size < layout.width
+  proved require level.size / 2 * layout.grid <= 1 << 56
   claim follows(layout, columns, old columns) and columns.size < layout.width
   claim every i in old columns.size..columns.size { shows_buckets(columns[i], level, layout.grid) }
 
@@ -112,20 +113,24 @@ pub simd fn over_buckets(level: [i16], layout: Layout, edit columns: List<Column
   end = min(layout.to - 1, (level.size - lanes) / 2 * grid)
   var walk = Walk.new(layout, columns.size)
   if walk.step < rows.pairs_per_row * grid {
+    proof columns_are_runs(layout, level.size, shift, end, 0, lanes)
     by_fours(edit walk, end, grid, edit columns, (from, to) => {
+      prove is_run(from, to, shift, level.size, 0, lanes)
       extents.few_buckets_row(level, from >> shift, i16((to - from) >> shift))
     })
 
     prove every i in old columns.size..columns.size { shows_buckets(columns[i], level, grid) } by {
-      shifts_to_its_pairs(layout, i, shift, level.size)
+      column_shifts_to_pairs(layout, i, shift, level.size)
     }
   } else {
+    proof columns_are_runs(layout, level.size, shift, end, lanes, level.size)
     by_fours(edit walk, end, grid, edit columns, (from, to) => {
+      prove is_run(from, to, shift, level.size, lanes, level.size)
       extents.many_buckets_row(level[from >> shift..to >> shift])
     })
 
     prove every i in old columns.size..columns.size { shows_buckets(columns[i], level, grid) } by {
-      shifts_to_its_pairs(layout, i, shift, level.size)
+      column_shifts_to_pairs(layout, i, shift, level.size)
     }
   }
 }
@@ -233,7 +238,43 @@ pub spec fn shows_buckets(column: Column, level: [i16], grid: Int) -> Bool {
     and extent_of(column) == joined(level[2 * first..2 * end])
 }
 
-proof fn shifts_to_its_pairs(layout: Layout, index: Int, shift: Int, level_size: Int) {
+// The readings from..to shift to a run of least..=most numbers in a level, with a row to spare.
+spec fn is_run(from: Int, to: Int, shift: Int, level_size: Int, least: Int, most: Int) -> Bool {
+  require shift >= 0
+
+  (first, end) = (from >> shift, to >> shift)
+  0 <= first
+    and end + lanes <= level_size
+    and (to - from) >> shift == end - first
+    and least <= end - first <= most
+}
+
+proof fn columns_are_runs(
+  layout: Layout,
+  level_size: Int,
+  shift: Int,
+  end: Int,
+  least: Int,
+  most: Int,
+) {
+  require 0 <= shift < 62, layout.grid == 2 * (1 << shift)
+  require end <= (level_size - lanes) / 2 * layout.grid
+  require if layout.step() < rows.pairs_per_row * layout.grid {
+    least == 0 and most == lanes
+  } else {
+    least == lanes and most == level_size
+  }
+
+  claim every i in 1..layout.width - 1 {
+    if layout.even_boundary(i + 1) <= end {
+      is_run(layout.edge(i), layout.edge(i + 1), shift, level_size, least, most)
+    }
+  } by {
+    column_shifts_to_pairs(layout, i, shift, level_size)
+  }
+}
+
+proof fn column_shifts_to_pairs(layout: Layout, index: Int, shift: Int, level_size: Int) {
   require 0 < index < layout.width - 1, 0 <= shift < 62, layout.grid == 2 * (1 << shift)
   require layout.even_boundary(index + 1) <= (level_size - lanes) / 2 * layout.grid
 
