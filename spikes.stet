@@ -111,6 +111,10 @@ pub fn Pyramid.columns<E>(
   // Each has the low and high that a plain scan of its readings would find.
   claim if succeeds and reads_were_true(@readings) { are_exact(result, @readings) }
 
+  claim if 0 <= from <= to <= @size and width >= 1 and reads_back(read, @readings) {
+    succeeds and are_exact(result, @readings)
+  }
+
   // A close view reads its range back in large pieces. A wide one reads only its ragged ends.
   claim before read_exactly(a, b, _) { from <= a < b <= to and b - a <= 65_536 }
   claim before read_exactly(a, b, _) {
@@ -180,6 +184,15 @@ spec fn reads_were_true(readings: [i16]) -> Bool {
   }
 }
 
+// `read` would return any readings that it was asked for. This only covers one that has no effects.
+spec fn reads_back<E>(read: fn(Size, Size) -> List<i16> fails E, readings: [i16]) -> Bool {
+  every from: Size {
+    every to: Size {
+      if from <= to <= readings.size { read(from, to) returns got and got == readings[from..to] }
+    }
+  }
+}
+
 // The readings a..b are part of a bucket at one end of from..to, which isn't the recording's end.
 spec fn is_ragged_end(a: Int, b: Int, from: Int, to: Int, size: Int) -> Bool {
   b - a < 256 and ((a == from and from > 0) or (b == to and to < size))
@@ -217,6 +230,7 @@ fn Pyramid.wide_view<E>(
   require layout.grid > 1
   proved require layout.to <= @size
   claim if succeeds { read_exactly never failed } else { read_exactly failed _ }
+  claim if reads_back(read, @readings) { succeeds and are_exact(result, @readings) }
   claim read_exactly.calls.size <= 2
   claim before read_exactly(a, b, _) {
     layout.from <= a < b <= layout.to and is_ragged_end(a, b, layout.from, layout.to, @size)
@@ -233,6 +247,7 @@ fn Pyramid.wide_view<E>(
   while columns.size < layout.width {
     invariant sweeps.follows(layout, columns, []) and read_exactly never failed
     invariant if reads_were_true(@readings) { are_exact(columns, @readings) }
+    invariant if reads_back(read, @readings) { are_exact(columns, @readings) }
     invariant read_exactly.calls.size <= Int(columns.size > 0) + Int(columns.size == layout.width)
 
     proof {
@@ -263,6 +278,10 @@ fn Pyramid.extent<E>(self, span: Span, read: fn(Size, Size) -> List<i16> fails E
     fails ViewError | E {
   proved require span.from + bucket_size <= span.to <= @size
   claim if succeeds { read_exactly never failed } else { read_exactly failed _ }
+  claim if reads_back(read, @readings) {
+    succeeds and result == scanned(@readings[span.from..span.to])
+  }
+
   claim read_exactly.calls.size
     <= Int(span.from % bucket_size != 0) + Int(span.to % bucket_size != 0)
   claim if succeeds and reads_were_true(@readings) {
@@ -296,8 +315,10 @@ fn close_view<E>(
   readings: ProofOnly<List<i16>>,
 ) -> List<Column> fails ViewError | E {
   require layout.grid == 1
+  proved require layout.to <= readings.size
   claim terminates
   claim if succeeds { read_exactly never failed } else { read_exactly failed _ }
+  claim if reads_back(read, readings) { succeeds and are_exact(result, readings) }
   claim read_exactly.calls.size <= 1 + (layout.to - layout.from) / (max_read - 1024)
   claim if succeeds {
     sweeps.follows(layout, result, []) and result.size == layout.width
@@ -309,6 +330,7 @@ fn close_view<E>(
   while columns.size < layout.width {
     invariant sweeps.follows(layout, columns, []) and read_exactly never failed
     invariant if reads_were_true(readings) { are_exact(columns, readings) }
+    invariant if reads_back(read, readings) { are_exact(columns, readings) }
     invariant read_exactly.calls.size <= 1 + (layout.to - layout.from) / (max_read - 1024)
     invariant columns.size == layout.width
       or read_exactly.calls.size * (max_read - 1024) <= layout.edge(columns.size) - layout.from

@@ -1,0 +1,94 @@
+// The package's rules from a caller's side, on functions that make the real calls. This file is
+// only here for its proofs, and the package's users can't import it.
+
+import ./layout { Layout }
+import ./spikes { Column, Pyramid }
+import ./sweeps
+
+// A view of a recording that's in memory, and was fed in chunks of any sizes, always succeeds. Its
+// columns cover the range, and each has the least and the greatest of its readings.
+pub fn view(
+  readings: [i16],
+  chunk_sizes: [Size],
+  from: Size,
+  to: Size,
+  width: Int,
+) -> List<Column> {
+  require from < to <= readings.size, width >= 1
+  claim never panics
+  claim succeeds and result.size == width and spikes.covers(result, from, to)
+  claim succeeds and sweeps.follows(Layout.new(from, to, width), result, [])
+  claim succeeds and every column in result {
+    column.low == readings[column.from..column.to].min()
+      and column.high == readings[column.from..column.to].max()
+  }
+
+  feed(readings, chunk_sizes).columns(from, to, width, (a, b) => readings[a..b])
+}
+
+// Feeds a chunk of each size in turn, and then whatever is left.
+fn feed(readings: [i16], chunk_sizes: [Size]) -> Pyramid {
+  claim result.readings == readings
+
+  var pyramid = Pyramid.new()
+  for size in chunk_sizes {
+    invariant pyramid.size <= readings.size and pyramid.readings == readings[..pyramid.size]
+
+    pyramid.add(readings[pyramid.size..min(pyramid.size + size, readings.size)])
+  }
+
+  pyramid.add(readings[pyramid.size..])
+  pyramid
+}
+
+// How the readings were cut into chunks never changes an answer.
+pub fn chunks_make_no_difference(
+  readings: [i16],
+  one_way: [Size],
+  another: [Size],
+  from: Size,
+  to: Size,
+  width: Int,
+) -> Bool {
+  require from < to <= readings.size, width >= 1
+  claim succeeds and result
+
+  (one, other) =
+    (view(readings, one_way, from, to, width), view(readings, another, from, to, width))
+  prove every i in 0..width { one[i] == other[i] }
+  one == other
+}
+
+// A reading that's above or below all the others in a view is the high or the low of some column,
+// and of only those columns that cover it.
+pub fn view_with_spike(
+  readings: [i16],
+  chunk_sizes: [Size],
+  from: Size,
+  to: Size,
+  width: Int,
+  at: Size,
+) -> List<Column> {
+  require from <= at < to <= readings.size, width >= 1
+  claim succeeds and any column in result { column.from <= at < column.to }
+  claim succeeds
+    and if every other in from..to { other == at or readings[other] < readings[at] } {
+      every column in result {
+        (column.high == readings[at]) == (column.from <= at < column.to)
+      }
+    }
+
+  claim succeeds
+    and if every other in from..to { other == at or readings[other] > readings[at] } {
+      every column in result {
+        (column.low == readings[at]) == (column.from <= at < column.to)
+      }
+    }
+
+  columns = view(readings, chunk_sizes, from, to, width)
+  prove every count in 1..=width {
+    columns[count - 1].to <= at or any i in 0..count { columns[i].from <= at < columns[i].to }
+  }
+
+  columns
+}
