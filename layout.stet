@@ -4,6 +4,8 @@ must not panic
 
 import ./extents
 
+part proofs/layout
+
 // Boundaries are only moved to the edges of buckets if a column is this many buckets wide. One
 // moves by at most half a bucket, which is then an eighth of a column.
 const min_buckets_per_column = 4
@@ -98,62 +100,6 @@ pub spec fn nearest_multiple(at: Int, grid: Int) -> Int {
   (at + grid / 2) / grid * grid
 }
 
-proof fn leaves_room_at_the_ends(layout: Layout, index: Int) {
-  require 0 < index < layout.width
-
-  (even, room) = (layout.even_boundary(index), if layout.grid == 1 { 0 } else { layout.grid })
-  claim layout.from + room <= even < layout.to - room
-}
-
-proof fn even_columns_are_wide_enough(layout: Layout, index: Int) {
-  require 0 <= index < layout.width
-
-  size = layout.even_boundary(index + 1) - layout.even_boundary(index)
-  claim size >= 0
-  claim if layout.to - layout.from >= layout.width { size >= 1 }
-  claim if layout.grid > 1 { size >= min_buckets_per_column * layout.grid }
-}
-
-pub proof fn Layout.even_boundaries_step(self, index: Int) {
-  require 0 <= index < @width
-
-  (from, to) = (@even_boundary(index), @even_boundary(index + 1))
-  claim @from <= from < @to and to <= @to
-  claim @step() <= to - from <= @step() + 1
-}
-
-pub proof fn Layout.edges_rise(self, index: Int) {
-  require 0 <= index < @width, @step() > 0
-  claim @from <= @edge(index) < @edge(index + 1) <= @to
-  claim if @grid > 1 { @edge(index + 1) - @edge(index) >= @grid }
-
-  even_columns_are_wide_enough(self, index)
-  prove @column(index).from == @edge(index)
-}
-
-pub proof fn Layout.inner_edges_split_no_bucket(self, index: Int) {
-  claim if @grid > 1 and 0 < index < @width { @edge(index) % extents.bucket_size == 0 }
-
-  (buckets, count) = ((@even_boundary(index) + @grid / 2) / @grid, @grid / extents.bucket_size)
-  prove if @grid > 1 and 0 < index < @width {
-    @edge(index) == buckets * count * extents.bucket_size
-  }
-}
-
-// A column that's at neither end of the range covers whole buckets, about as many as a step does.
-pub proof fn Layout.covers_whole_buckets(self, index: Int, count: Int, limit: Int) {
-  require 0 < index < @width - 1
-
-  (first, end) = (@edge(index) / @grid, @edge(index + 1) / @grid)
-  claim @edge(index) == first * @grid and @edge(index + 1) == end * @grid and 0 <= first <= end
-  claim if @step() < count * @grid { end - first <= count } else { end - first >= count }
-  claim if @even_boundary(index + 1) <= limit * @grid { end <= limit }
-
-  @even_boundaries_step(index)
-  prove first == (@even_boundary(index) + @grid / 2) / @grid
-  prove end == (@even_boundary(index + 1) + @grid / 2) / @grid
-}
-
 // Columns go forward and leave no gap. They only overlap if there are too few readings to go round.
 pub proof fn Layout.neighbors_meet(self, index: Int) {
   require 0 <= index < @width - 1
@@ -184,18 +130,4 @@ pub proof fn every_reading_has_a_column(layout: Layout, reading: Int) {
   }
 
   is_in_a_later_column(layout, reading, 0)
-}
-
-proof fn is_in_a_later_column(layout: Layout, reading: Int, first: Int) {
-  require 0 <= first < layout.width, layout.column(first).from <= reading < layout.to
-  claim any index in 0..layout.width {
-    layout.column(index).from <= reading < layout.column(index).to
-  }
-
-  decreases layout.width - first
-
-  if layout.column(first).to <= reading {
-    layout.neighbors_meet(first)
-    is_in_a_later_column(layout, reading, first + 1)
-  }
 }

@@ -3,7 +3,7 @@
 
 import ./layout { Layout }
 import ./spikes { Column, Pyramid }
-import ./sweeps
+import ./views
 
 // A view of a recording that's in memory, and was fed in chunks of any sizes, always succeeds. Its
 // columns cover the range, and each has the least and the greatest of its readings.
@@ -16,8 +16,8 @@ pub fn view(
 ) -> List<Column> {
   require from < to <= readings.size, width >= 1
   claim never panics
-  claim succeeds and result.size == width and spikes.covers(result, from, to)
-  claim succeeds and sweeps.follows(Layout.new(from, to, width), result, [])
+  claim succeeds and result.size == width and views.covers(result, from, to)
+  claim succeeds and views.is_laid_out(result, Layout.new(from, to, width))
   claim succeeds and every column in result {
     column.low == readings[column.from..column.to].min()
       and column.high == readings[column.from..column.to].max()

@@ -6,6 +6,8 @@
 import ./extents { Extent }
 import ./scans { both, joined, pair_of, scanned }
 
+part proofs/rows
+
 // A row is one vector on a processor with AVX-512, and two or four on others.
 pub const lanes = 32
 pub type Row = [i16; lanes]
@@ -130,32 +132,4 @@ inline fn merge(a: Row, b: Row, distance: Distance) -> Row {
   }
 
   least(own, partners)
-}
-
-// Spells `joined` out for one row, so that a proof can follow the shuffles.
-proof fn joins_lane_by_lane(row: Row) {
-  claim joined(row).low == least_of_sixteen(row, 0)
-  claim joined(row).high == ~least_of_sixteen(row, 1)
-
-  prove every i in 0..pairs_per_row {
-    least_of_sixteen(row, 0) <= row[2 * i] and least_of_sixteen(row, 1) <= row[2 * i + 1]
-  } by {
-    cases i
-  }
-}
-
-// The least of every other lane, starting from `first`.
-spec fn least_of_sixteen(row: Row, first: Int) -> i16 {
-  require 0 <= first < 2
-
-  min(
-    min(least_of_four(row, first), least_of_four(row, first + 16)),
-    min(least_of_four(row, first + 8), least_of_four(row, first + 24)),
-  )
-}
-
-spec fn least_of_four(row: Row, first: Int) -> i16 {
-  require 0 <= first < lanes - 6
-
-  min(min(row[first], row[first + 2]), min(row[first + 4], row[first + 6]))
 }

@@ -104,6 +104,7 @@ pub proof fn run_has_its_readings(pairs: [i16], readings: [i16], from: Int, to: 
   }
 }
 
+// A summary of a summary is one too.
 pub proof fn summaries_stack(top: [i16], middle: [i16], bottom: [i16], count: Int) {
   require summarizes(top, middle, fan_out), summarizes(middle, bottom, count)
   claim summarizes(top, bottom, fan_out * count)

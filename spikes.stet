@@ -9,8 +9,11 @@ must only panic explicitly
 import ./extents { Extent, bucket_size }
 import ./layout { Layout, Span }
 import ./levels { Levels }
-import ./scans { bucket, pair_of, scanned }
+import ./scans { scanned }
 import ./sweeps
+import ./views { are_exact, covers, follows, is_exact, is_laid_out, is_ragged_end, reads_back }
+
+part proofs/spikes
 
 // The most readings that a view asks its caller for at once. It's 128 KB, which stays in the cache,
 // and is far more than a column that's read raw can hold.
@@ -106,11 +109,11 @@ pub fn Pyramid.columns<E>(
   }
 
   claim if succeeds and from < to { covers(result, from, to) }
-  claim if succeeds and from < to { sweeps.follows(Layout.new(from, to, width), result, []) }
+  claim if succeeds and from < to { is_laid_out(result, Layout.new(from, to, width)) }
 
-  // Each has the low and high that a plain scan of its readings would find.
+  // Each has the low and high that a plain scan of its readings would find. The first claim covers
+  // any `read`, such as one from a file. The second is what a caller's own proof can use.
   claim if succeeds and reads_were_true(@readings) { are_exact(result, @readings) }
-
   claim if 0 <= from <= to <= @size and width >= 1 and reads_back(read, @readings) {
     succeeds and are_exact(result, @readings)
   }
@@ -139,87 +142,6 @@ pub fn Pyramid.columns<E>(
   columns
 }
 
-// The columns go from one end of the range to the other, in order, and none is empty. Each starts
-// where the one before it ends, or if there are too few readings, may show the same one again.
-pub spec fn covers(columns: [Column], from: Int, to: Int) -> Bool {
-  is_crowded = to - from < columns.size
-  columns.size > 0
-    and columns[0].from == from
-    and columns[columns.size - 1].to == to
-    and (every column in columns {
-      from <= column.from < column.to <= to and (column.to == column.from + 1 or not is_crowded)
-    })
-    and every i in 1..columns.size {
-      columns[i].from == columns[i - 1].to
-        or (is_crowded and columns[i].from == columns[i - 1].from)
-    }
-}
-
-proof fn layout_covers_its_range(layout: Layout, columns: [Column]) {
-  require sweeps.follows(layout, columns, []), columns.size == layout.width
-  claim covers(columns, layout.from, layout.to)
-
-  prove every i in 0..columns.size {
-    layout.column(i) == Span { from: columns[i].from, to: columns[i].to }
-  }
-
-  prove every i in 0..columns.size {
-    if layout.to - layout.from < columns.size { columns[i].to == columns[i].from + 1 }
-  } by {
-    layout.even_boundaries_step(i)
-  }
-
-  prove every i in 1..columns.size {
-    columns[i - 1].from <= columns[i].from <= columns[i - 1].to
-      and (layout.to - layout.from < columns.size or columns[i].from == columns[i - 1].to)
-  } by {
-    layout.neighbors_meet(i - 1)
-  }
-}
-
-// Each call of `read` so far has returned the readings that it was asked for.
-spec fn reads_were_true(readings: [i16]) -> Bool {
-  every read_exactly(from, to, _) returned got {
-    from <= to <= readings.size and got == readings[from..to]
-  }
-}
-
-// `read` would return any readings that it was asked for. This only covers one that has no effects.
-spec fn reads_back<E>(read: fn(Size, Size) -> List<i16> fails E, readings: [i16]) -> Bool {
-  every from: Size {
-    every to: Size {
-      if from <= to <= readings.size { read(from, to) returns got and got == readings[from..to] }
-    }
-  }
-}
-
-// The readings a..b are part of a bucket at one end of from..to, which isn't the recording's end.
-spec fn is_ragged_end(a: Int, b: Int, from: Int, to: Int, size: Int) -> Bool {
-  b - a < 256 and ((a == from and from > 0) or (b == to and to < size))
-}
-
-spec fn are_exact(columns: [Column], readings: [i16]) -> Bool {
-  every i in 0..columns.size { is_exact(columns[i], readings) }
-}
-
-spec fn is_exact(column: Column, readings: [i16]) -> Bool {
-  column.from <= column.to <= readings.size
-    and sweeps.extent_of(column) == scanned(readings[column.from..column.to])
-}
-
-// Such a column has the extent of its readings, if `level` summarizes them.
-proof fn Pyramid.swept_column_is_exact(self, column: Column, level: [i16], grid: Int) {
-  require grid % bucket_size == 0, scans.summarizes(level, @levels.lowest(), grid / bucket_size)
-  require sweeps.shows_buckets(column, level, grid)
-  claim is_exact(column, @readings)
-
-  (first, end, count) = (column.from / grid, column.to / grid, grid / bucket_size)
-  prove first * count <= end * count <= @levels.lowest().size / 2
-  prove column.from == first * count * bucket_size and column.to == end * count * bucket_size
-  scans.run_is_summarized(level, @levels.lowest(), count, first, end)
-  scans.run_has_its_readings(@levels.lowest(), @readings, first * count, end * count)
-}
-
 // Takes most columns from one level. The first and the last few are looked up one at a time, as are
 // any that the level hasn't caught up with.
 fn Pyramid.wide_view<E>(
@@ -236,16 +158,14 @@ fn Pyramid.wide_view<E>(
     layout.from <= a < b <= layout.to and is_ragged_end(a, b, layout.from, layout.to, @size)
   }
 
-  claim if succeeds {
-    sweeps.follows(layout, result, []) and result.size == layout.width
-  }
+  claim if succeeds { is_laid_out(result, layout) }
 
   claim if succeeds and reads_were_true(@readings) { are_exact(result, @readings) }
 
   var columns = List<Column>()
   columns.reserve_exact(layout.width)
   while columns.size < layout.width {
-    invariant sweeps.follows(layout, columns, []) and read_exactly never failed
+    invariant follows(layout, columns, []) and read_exactly never failed
     invariant if reads_were_true(@readings) { are_exact(columns, @readings) }
     invariant if reads_back(read, @readings) { are_exact(columns, @readings) }
     invariant read_exactly.calls.size <= Int(columns.size > 0) + Int(columns.size == layout.width)
@@ -320,15 +240,13 @@ fn close_view<E>(
   claim if succeeds { read_exactly never failed } else { read_exactly failed _ }
   claim if reads_back(read, readings) { succeeds and are_exact(result, readings) }
   claim read_exactly.calls.size <= 1 + (layout.to - layout.from) / (max_read - 1024)
-  claim if succeeds {
-    sweeps.follows(layout, result, []) and result.size == layout.width
-  }
+  claim if succeeds { is_laid_out(result, layout) }
 
   claim if succeeds and reads_were_true(readings) { are_exact(result, readings) }
 
   var columns = List<Column>()
   while columns.size < layout.width {
-    invariant sweeps.follows(layout, columns, []) and read_exactly never failed
+    invariant follows(layout, columns, []) and read_exactly never failed
     invariant if reads_were_true(readings) { are_exact(columns, readings) }
     invariant if reads_back(read, readings) { are_exact(columns, readings) }
     invariant read_exactly.calls.size <= 1 + (layout.to - layout.from) / (max_read - 1024)
@@ -363,4 +281,11 @@ fn read_exactly<E>(from: Size, to: Size, read: fn(Size, Size) -> List<i16> fails
   readings = read(from, to)
   if readings.size != to - from { fail ViewError.wrong_count(to - from, readings.size) }
   readings
+}
+
+// Each call of `read` so far has returned the readings that it was asked for.
+spec fn reads_were_true(readings: [i16]) -> Bool {
+  every read_exactly(from, to, _) returned got {
+    from <= to <= readings.size and got == readings[from..to]
+  }
 }

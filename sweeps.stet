@@ -6,15 +6,19 @@ import ./layout { Layout }
 import ./rows { Row, lanes }
 import ./scans { joined, scanned }
 import ./spikes { Column }
+import ./views { extent_of, follows }
 import ./walks { Walk }
+
+part proofs/sweeps
 
 // Adds the next columns, for as long as they lie within a piece of the readings. The piece starts
 // where the next column does, which is at `origin`.
 pub simd fn over_readings(piece: [i16], origin: Size, layout: Layout, edit columns: List<Column>) {
   require layout.grid == 1, columns.size < layout.width
   require origin == layout.column(columns.size).from, origin + piece.size <= layout.to
-  claim follows(layout, columns, old columns)
-  claim every i in old columns.size..columns.size { shows_readings(columns[i], piece, origin) }
+  claim has_swept(layout, columns, old columns, piece, origin)
+
+  // It takes every column that fits.
   claim columns.size == layout.width
     or max(layout.edge(columns.size + 1), layout.edge(columns.size) + 1) > origin + piece.size
 
@@ -25,10 +29,7 @@ pub simd fn over_readings(piece: [i16], origin: Size, layout: Layout, edit colum
     for _index in columns.size..layout.width {
       invariant _index == columns.size
       invariant walk.layout == layout and walk.index == columns.size and walk.at >= origin
-      invariant follows(layout, columns, old columns)
-      invariant every i in old columns.size..columns.size {
-        shows_readings(columns[i], piece, origin)
-      }
+      invariant has_swept(layout, columns, old columns, piece, origin)
 
       if walk.at >= end { break }
       (from, reading) = (walk.at, piece[walk.at - origin])
@@ -43,10 +44,7 @@ pub simd fn over_readings(piece: [i16], origin: Size, layout: Layout, edit colum
   if walk.step == 1 {
     while walk.at + 2 <= end {
       invariant walk.layout == layout and walk.index == columns.size and walk.at >= origin
-      invariant follows(layout, columns, old columns)
-      invariant every i in old columns.size..columns.size {
-        shows_readings(columns[i], piece, origin)
-      }
+      invariant has_swept(layout, columns, old columns, piece, origin)
 
       from = walk.at
       to = walk.next()
@@ -84,10 +82,7 @@ pub simd fn over_readings(piece: [i16], origin: Size, layout: Layout, edit colum
 
   while columns.size < layout.width {
     invariant walk.layout == layout and walk.index == columns.size and walk.at >= origin
-    invariant follows(layout, columns, old columns)
-    invariant every i in old columns.size..columns.size {
-      shows_readings(columns[i], piece, origin)
-    }
+    invariant has_swept(layout, columns, old columns, piece, origin)
 
     from = walk.at
     to = walk.next()
@@ -209,23 +204,23 @@ inline fn nearest(at: Size, grid: Size) -> Size {
   (at + grid / 2) & ~(grid - 1)
 }
 
-// The columns that were there are unchanged, and each new one covers what the layout says.
-pub spec fn follows(layout: Layout, columns: [Column], before: [Column]) -> Bool {
-  before.size <= columns.size <= layout.width
-    and columns[..before.size] == before
-    and every i in before.size..columns.size {
-      columns[i].from == layout.edge(i)
-        and columns[i].to == max(layout.edge(i + 1), layout.edge(i) + 1)
-    }
+// The new columns follow the layout, and each is what a plain scan of the piece would find.
+pub spec fn has_swept(
+  layout: Layout,
+  columns: [Column],
+  before: [Column],
+  piece: [i16],
+  origin: Int,
+) -> Bool {
+  follows(layout, columns, before)
+    and every i in before.size..columns.size { shows_readings(columns[i], piece, origin) }
 }
 
 // The column lies within the piece, and has the low and high of its readings.
-pub spec fn shows_readings(column: Column, piece: [i16], origin: Int) -> Bool {
+spec fn shows_readings(column: Column, piece: [i16], origin: Int) -> Bool {
   (from, to) = (column.from - origin, column.to - origin)
   0 <= from <= to <= piece.size and extent_of(column) == scanned(piece[from..to])
 }
-
-pub spec fn extent_of(column: Column) -> Extent { Extent { low: column.low, high: column.high } }
 
 // The column covers whole buckets of `grid` readings, and has the extent of their pairs.
 pub spec fn shows_buckets(column: Column, level: [i16], grid: Int) -> Bool {
@@ -236,62 +231,4 @@ pub spec fn shows_buckets(column: Column, level: [i16], grid: Int) -> Bool {
     and column.to == end * grid
     and 0 <= first <= end <= level.size / 2
     and extent_of(column) == joined(level[2 * first..2 * end])
-}
-
-// The readings from..to shift to a run of least..=most numbers in a level, with a row to spare.
-spec fn is_run(from: Int, to: Int, shift: Int, level_size: Int, least: Int, most: Int) -> Bool {
-  require shift >= 0
-
-  (first, end) = (from >> shift, to >> shift)
-  0 <= first
-    and end + lanes <= level_size
-    and (to - from) >> shift == end - first
-    and least <= end - first <= most
-}
-
-proof fn columns_are_runs(
-  layout: Layout,
-  level_size: Int,
-  shift: Int,
-  end: Int,
-  least: Int,
-  most: Int,
-) {
-  require 0 <= shift < 62, layout.grid == 2 * (1 << shift)
-  require end <= (level_size - lanes) / 2 * layout.grid
-  require if layout.step() < rows.pairs_per_row * layout.grid {
-    least == 0 and most == lanes
-  } else {
-    least == lanes and most == level_size
-  }
-
-  claim every i in 1..layout.width - 1 {
-    if layout.even_boundary(i + 1) <= end {
-      is_run(layout.edge(i), layout.edge(i + 1), shift, level_size, least, most)
-    }
-  } by {
-    column_shifts_to_pairs(layout, i, shift, level_size)
-  }
-}
-
-proof fn column_shifts_to_pairs(layout: Layout, index: Int, shift: Int, level_size: Int) {
-  require 0 < index < layout.width - 1, 0 <= shift < 62, layout.grid == 2 * (1 << shift)
-  require layout.even_boundary(index + 1) <= (level_size - lanes) / 2 * layout.grid
-
-  (from, to) = (layout.edge(index), layout.edge(index + 1))
-  (first, end) = (from / layout.grid, to / layout.grid)
-  claim from == first * layout.grid
-    and to == end * layout.grid
-    and 0 <= first < end <= (level_size - lanes) / 2
-  claim from >> shift == 2 * first
-    and to >> shift == 2 * end
-    and (to - from) >> shift == 2 * (end - first)
-  claim if layout.step() < rows.pairs_per_row * layout.grid {
-    end - first <= rows.pairs_per_row
-  } else {
-    end - first >= rows.pairs_per_row
-  }
-
-  layout.covers_whole_buckets(index, rows.pairs_per_row, (level_size - lanes) / 2)
-  layout.edges_rise(index)
 }
