@@ -27,6 +27,17 @@ test "each bucket of each level matches a plain scan of its readings" {
   }
 }
 
+// Finding none would meet the claim, and only make views slower.
+test "each level is found by the size of its buckets" {
+  var levels = Levels.new()
+  levels.add_readings(List.filled(4200 * 256, i16(0)))
+  for (grid, buckets) in [(256, 4200), (4096, 256), (65_536, 16), (1 << 20, 1)] {
+    expect levels.with_bucket_size(grid)?.size == 2 * buckets
+  }
+
+  expect levels.with_bucket_size(each(1, 512, 1 << 24)) is none
+}
+
 // The extents rise steadily, so a run that's off by one bucket at either end gets another answer.
 test "a run of buckets reaches exactly to its two ends" (seed: u64) {
   var levels = Levels.new(), rng = random.new(seed)

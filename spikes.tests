@@ -267,6 +267,17 @@ test "a read that's too short or too long fails the view" {
   )
 }
 
+// The claim that a short read fails only covers a `read` with no effects, and this one has one.
+test "a short read fails the view even if the earlier ones were whole" {
+  pyramid = pyramid_of(zeros(0, 100_000))
+  (from, to, width, asked) = each((0, 100_000, 100, 35_000), (200, 8200, 2, 8))
+  var reads = 0
+  expect pyramid.columns(from, to, width, (a, b) => {
+    reads += 1
+    zeros(a, b - Int(reads == 2))
+  }) fails ViewError.wrong_count(asked, asked - 1)
+}
+
 data Unplugged {}
 
 test "the caller's own failure comes back from a view" {

@@ -1,5 +1,5 @@
-// These give each loop columns of every kind that it has a path for, so that its claims are tried
-// on them. spikes.tests compares whole views with a plain scan.
+// These give each loop columns of every kind that it has a path for, and check how far it gets. A
+// sweep over buckets that made no columns would meet its claims, and only make views slower.
 import ./plain
 
 test "a sweep over readings takes every column that fits in its piece, and no other" {
