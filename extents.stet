@@ -60,12 +60,7 @@ pub simd fn of_buckets(pairs: [i16]) -> Extent {
   if pairs.size >= lanes { return extent_of(many_buckets_row(pairs)) }
 
   var extent = nothing
-  for i in 0..pairs.size / 2 {
-    invariant extent == joined(pairs[..2 * i])
-
-    extent = extent.join(pair_at(pairs, i))
-  }
-
+  for i in 0..pairs.size / 2 { extent = extent.join(pair_at(pairs, i)) }
   extent
 }
 
@@ -100,8 +95,6 @@ pub simd fn reduce_readings(readings: [i16], edit pairs: [i16]) {
   }
 
   for i in 4 * quarter..count {
-    invariant every j in 0..i { pair_of(pairs, j) == bucket(readings, j) }
-
     one = rows.fold_one(bucket_row(readings, i * bucket_size))
     for k in 0..2 { pairs[2 * i + k] = one[k] }
   }
@@ -137,9 +130,6 @@ pub simd fn append_buckets(
       and added >= 0
       and at == room + added * bucket_size
       and at <= chunk.size
-    invariant pairs[..2 * done] == old pairs
-    invariant pair_of(pairs, done) == both(unfinished, scanned(chunk[..room]))
-    invariant every i in 0..added { pair_of(pairs, done + 1 + i) == bucket(chunk[room..], i) }
 
     prefetch_ahead(chunk, at, pairs.size / 2)
     one = rows.fold_one(bucket_row(chunk, at))
@@ -209,7 +199,6 @@ inline fn bucket_row(readings: [i16], at: Size) -> Row {
     invariant scanned(lows).low == scanned(readings[at..at + r * lanes]).low
     invariant scanned(highs).high == scanned(readings[at..at + r * lanes]).high
 
-    proof scans.scans_join(readings, at, at + r * lanes, at + r * lanes, at + (r + 1) * lanes)
     row = rows.load(readings, at + r * lanes)
     (lows, highs) = (rows.least(lows, row), rows.greatest(highs, row))
   }

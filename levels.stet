@@ -168,17 +168,12 @@ pub fn Levels.extent(self, first_bucket: Size, end_bucket: Size) -> Extent {
 
   var height = 0, from: Int = first_bucket, to: Int = @summarized().clamp(first_bucket, end_bucket)
   var extent = @scan(0, to, end_bucket)
-  proof @runs_meet(0, from, to, end_bucket)
   while to - from > longest_scan {
-    invariant 0 <= height < @levels.size and 0 <= from <= to <= @levels[height].size / 2
     invariant height > 0 or from == to or to <= @summarized()
     invariant both(extent, @run(height, from, to)) == @run(0, first_bucket, end_bucket)
 
     (first_group, end_group) = (from.ceil_div(fan_out), to / fan_out)
-    prove has_been_taken_in(@levels, height)
     proof {
-      @runs_meet(height, from, first_group * fan_out, to)
-      @runs_meet(height, first_group * fan_out, end_group * fan_out, to)
       scans.run_is_summarized(@levels[height + 1], @levels[height], fan_out, first_group, end_group)
     }
 
@@ -195,13 +190,6 @@ spec fn Levels.run(self, height: Int, from: Int, to: Int) -> Extent {
   require 0 <= height < @levels.size, 0 <= from <= to <= @levels[height].size / 2
 
   joined(@levels[height][2 * from..2 * to])
-}
-
-proof fn Levels.runs_meet(self, height: Int, from: Int, middle: Int, to: Int) {
-  require 0 <= height < @levels.size, 0 <= from <= middle <= to <= @levels[height].size / 2
-  claim @run(height, from, to) == both(@run(height, from, middle), @run(height, middle, to))
-
-  scans.runs_join(@levels[height], 2 * from, 2 * middle, 2 * middle, 2 * to)
 }
 
 fn Levels.scan(self, height: Int, from: Int, to: Int) -> Extent {

@@ -86,7 +86,6 @@ pub inline fn paired(lows: Row, highs: Row) -> Row {
 pub inline fn fold_one(row: Row) -> Row {
   claim pair_of(result, 0) == joined(row)
 
-  proof joins_lane_by_lane(row)
   halve(halve(halve(halve(row, 16), 8), 4), 2)
 }
 

@@ -96,12 +96,7 @@ pub proof fn run_has_its_readings(pairs: [i16], readings: [i16], from: Int, to: 
   claim joined(pairs[2 * from..2 * to]) == scanned(readings[from * bucket_size..to * bucket_size])
   decreases to - from
 
-  if from < to {
-    run_has_its_readings(pairs, readings, from, to - 1)
-    runs_join(pairs, 2 * from, 2 * to - 2, 2 * to - 2, 2 * to)
-    last = (to - 1) * bucket_size
-    scans_join(readings, from * bucket_size, last, last, to * bucket_size)
-  }
+  if from < to { run_has_its_readings(pairs, readings, from, to - 1) }
 }
 
 // A summary of a summary is one too.
@@ -109,7 +104,6 @@ pub proof fn summaries_stack(top: [i16], middle: [i16], bottom: [i16], count: In
   require summarizes(top, middle, fan_out), summarizes(middle, bottom, count)
   claim summarizes(top, bottom, fan_out * count)
 
-  prove top.size * fan_out * count <= middle.size * count
   prove every i in 0..top.size / 2 {
     pair_of(top, i) == joined(bottom[2 * i * (fan_out * count)..2 * (i + 1) * (fan_out * count)])
   } by {

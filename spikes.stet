@@ -246,9 +246,12 @@ fn close_view<E>(
 
   var columns = List<Column>()
   while columns.size < layout.width {
+    // The columns so far are right.
     invariant follows(layout, columns, []) and read_exactly never failed
     invariant if reads_were_true(readings) { are_exact(columns, readings) }
     invariant if reads_back(read, readings) { are_exact(columns, readings) }
+
+    // A column has at most 1,024 readings, so each piece but the last is nearly all used.
     invariant read_exactly.calls.size <= 1 + (layout.to - layout.from) / (max_read - 1024)
     invariant columns.size == layout.width
       or read_exactly.calls.size * (max_read - 1024) <= layout.edge(columns.size) - layout.from

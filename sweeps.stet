@@ -26,8 +26,7 @@ pub simd fn over_readings(piece: [i16], origin: Size, layout: Layout, edit colum
   end = origin + piece.size
   var walk = Walk.new(layout, columns.size)
   if walk.step == 0 {
-    for _index in columns.size..layout.width {
-      invariant _index == columns.size
+    for _ in columns.size..layout.width {
       invariant walk.layout == layout and walk.index == columns.size and walk.at >= origin
       invariant has_swept(layout, columns, old columns, piece, origin)
 
@@ -57,6 +56,8 @@ pub simd fn over_readings(piece: [i16], origin: Size, layout: Layout, edit colum
       extents.few_readings_row(piece, from - origin, to - origin, step)
     })
 
+    // Each column has the size that its row was made for. These steps also spare a long search to
+    // the package's users, who don't get its saved proofs.
     prove every i in old columns.size..columns.size {
       shows_readings(columns[i], piece, origin)
     } by {
@@ -70,6 +71,7 @@ pub simd fn over_readings(piece: [i16], origin: Size, layout: Layout, edit colum
       extents.many_readings_row(piece[from - origin..to - origin])
     })
 
+    // Each column fills a row.
     prove every i in old columns.size..columns.size {
       shows_readings(columns[i], piece, origin)
     } by {

@@ -32,16 +32,10 @@ pub proof fn Layout.edges_rise(self, index: Int) {
   claim if @grid > 1 { @edge(index + 1) - @edge(index) >= @grid }
 
   even_columns_are_wide_enough(self, index)
-  prove @column(index).from == @edge(index)
 }
 
 pub proof fn Layout.inner_edges_split_no_bucket(self, index: Int) {
   claim if @grid > 1 and 0 < index < @width { @edge(index) % extents.bucket_size == 0 }
-
-  (buckets, count) = ((@even_boundary(index) + @grid / 2) / @grid, @grid / extents.bucket_size)
-  prove if @grid > 1 and 0 < index < @width {
-    @edge(index) == buckets * count * extents.bucket_size
-  }
 }
 
 // A column that's at neither end of the range covers whole buckets, about as many as a step does.
@@ -54,8 +48,6 @@ pub proof fn Layout.covers_whole_buckets(self, index: Int, count: Int, limit: In
   claim if @even_boundary(index + 1) <= limit * @grid { end <= limit }
 
   @even_boundaries_step(index)
-  prove first == (@even_boundary(index) + @grid / 2) / @grid
-  prove end == (@even_boundary(index + 1) + @grid / 2) / @grid
 }
 
 proof fn is_in_a_later_column(layout: Layout, reading: Int, first: Int) {

@@ -4,12 +4,6 @@ part of rows
 proof fn joins_lane_by_lane(row: Row) {
   claim joined(row).low == least_of_sixteen(row, 0)
   claim joined(row).high == ~least_of_sixteen(row, 1)
-
-  prove every i in 0..pairs_per_row {
-    least_of_sixteen(row, 0) <= row[2 * i] and least_of_sixteen(row, 1) <= row[2 * i + 1]
-  } by {
-    cases i
-  }
 }
 
 // The least of every other lane, starting from `first`.

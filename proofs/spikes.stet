@@ -29,8 +29,6 @@ proof fn Pyramid.swept_column_is_exact(self, column: Column, level: [i16], grid:
   claim is_exact(column, @readings)
 
   (first, end, count) = (column.from / grid, column.to / grid, grid / bucket_size)
-  prove first * count <= end * count <= @levels.lowest().size / 2
-  prove column.from == first * count * bucket_size and column.to == end * count * bucket_size
   scans.run_is_summarized(level, @levels.lowest(), count, first, end)
   scans.run_has_its_readings(@levels.lowest(), @readings, first * count, end * count)
 }
