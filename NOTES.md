@@ -6,6 +6,7 @@ SPEC.md is silent on these. Each line says what the package does today.
 - **What if there are more columns than readings?** The caller still gets every column. Each covers one reading, which its neighbors may share.
 - **What about a range that runs past the readings?** It's refused, and not cut down to fit, since that would silently change the chart's scale.
 - **What about an empty range?** It has no columns, and isn't an error, so a live chart can be drawn before its first reading.
+- **How much may a view read back?** One with fewer than 1,024 readings to a column reads its whole range, a piece at a time. That's a few million readings for a screen, but could be all billion for a width of a million.
 
 ## Rules that must always hold
 1. A column's low and high are exactly what a plain scan of its readings would find.

@@ -73,15 +73,33 @@ These are from bench/main.stet, which adds one chunk over and over, and reads ba
 | 2,000 columns of 2 million readings, the most that's read raw | 0.2 ms |
 
 ## What's proved, and what's tested
-Proved, for every input:
-- The rule for column boundaries, in layout.stet, starts and ends with the range, goes forward, and leaves out no reading. No column is empty, and columns overlap only if there are more of them than readings.
-- By that rule, each column starts within an eighth of a column of even spacing, rounded down to a whole reading.
-- The vector loop that reduces buckets to larger ones finds the true low and high of each group that it's given. So does the plain loop that scans the odd run of readings.
+These are proved of the code that runs, vector loops included, for every recording, every way of cutting it into chunks and every view:
+- **Each column's low and high are exactly what a plain scan of its readings would find,** if `read` returns the readings that were added.
+- **The columns cover the range,** in order, with no gap and nothing from outside it. None is empty, and they overlap only if there are more of them than readings. Each starts within an eighth of a column of even spacing, rounded down to a whole reading.
+- **A lone spike shows at every zoom,** in the columns that cover it and in no others.
+- **How the readings were cut into chunks never changes an answer.**
+- A bad range or width is refused. Any other view succeeds, unless a read fails or has the wrong count, and then the view fails.
+- A view reads back nothing outside its range, and at most 65,536 readings at once. With 1,024 or more readings to a column, it makes at most two reads of up to 255, and none for the whole recording. A closer one makes at most one read, plus one for each 64,512 readings of its range.
+- After every `add`, the lowest level summarizes the readings, and each other level summarizes the one below.
+- `add` and `columns` always end, and don't panic, unless your `read` doesn't end or panics.
 
-A view finds most of its boundaries by a faster method, and that it agrees with the rule is only tested. So are the vector loops that reduce readings to buckets and that make columns, and the code that gives each loop its input. So these are tested, against a plain scan, on generated recordings and on a billion readings:
-- The columns cover the range with no gap.
-- Each column's low and high are exact, and a lone spike shows at every zoom.
-- How the readings were cut into chunks never changes an answer.
-- A view reads back only what the table above says, and the demo stays under 64 MB.
+The claims are on `Pyramid` in spikes.stet, in terms that scans.stet and views.stet define. proved.stet states the first four for a recording that's in memory, by making the real calls.
+
+Where the proofs stop:
+- **Nothing checks that `read` returns the right readings.** If it returns the right number of wrong ones, you get wrong columns.
+- The claims about reads are about `read_exactly`, a small helper that makes every call of `read`. That it passes on just what `read` returns, and refuses a wrong count, is proved for a `read` that has no effects. For any other, such as one from a file, that step is left to tests, whose `read` counts its calls.
+- That a view has no call of `panic` to reach is proved for a `read` from memory. Its indexes and arithmetic are proved safe for any `read`.
+- Running out of memory isn't covered, and a huge width can do that.
+- The proofs trust the compiler's vector instructions, and that sharing a loop among the cores gives a plain loop's result.
+
+Only tested:
+- An optimized build matches a plain scan on a billion readings, and on a recording that's viewed while it grows. Its positions don't wrap past 32 bits.
+- The demo stays under 64 MB.
+- A wide view uses the largest buckets that fit four to a column, and its fast loop gets most of the way across. Only speed and the exact boundaries depend on that.
+- A failure of your `read` comes back as it was, and each error's text says what was wrong.
+
+The times above are measured by hand, and nothing checks them.
 
 The range, the width and the size of each read are checked on every call.
+
+`stet add` checks some of these proofs, which can take a couple of minutes the first time.
