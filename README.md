@@ -95,7 +95,7 @@ Where the proofs stop:
 Only tested:
 - An optimized build matches a plain scan on a billion readings, and on a recording that's viewed while it grows. Its positions don't wrap past 32 bits.
 - The demo stays under 64 MB.
-- A wide view uses the largest buckets that fit four to a column, and its fast loop gets most of the way across. Only speed and the exact boundaries depend on that.
+- A wide view uses the largest buckets that fit four to a column, and its fast loop does make columns. Only speed and the exact boundaries depend on that.
 - A failure of your `read` comes back as it was, and each error's text says what was wrong.
 
 The times above are measured by hand, and nothing checks them.
