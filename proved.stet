@@ -2,7 +2,7 @@
 // only here for its proofs, and the package's users can't import it.
 
 import ./layout { Layout }
-import ./spikes { Column, Pyramid }
+import ./spikes { Column, Pyramid, ViewError }
 import ./views
 
 // A view of a recording that's in memory, and was fed in chunks of any sizes, always succeeds. Its
@@ -83,4 +83,23 @@ pub fn view_with_spike(
     }
 
   view(readings, chunk_sizes, from, to, width)
+}
+
+pub data Unreadable {}
+
+// No request panics, even a bad or an empty one, whatever `read` does with it. A read that starts
+// at `a` gets `replies[a]`, which may have any size, or fails if there's no such reply.
+//
+// A generic function is only proved for the types that it's given. So this call is also what has
+// the claims of `columns` proved for a `read` that can fail.
+pub fn any_view(
+  pyramid: Pyramid,
+  from: Int,
+  to: Int,
+  width: Int,
+  replies: [List<i16>],
+) -> List<Column> fails ViewError | Unreadable {
+  claim never panics
+
+  pyramid.columns(from, to, width, (a, _) => replies.get(a) else fail Unreadable {})
 }

@@ -279,6 +279,8 @@ fn read_exactly<E>(from: Size, to: Size, read: fn(Size, Size) -> List<i16> fails
     } else {
       fails ViewError.wrong_count(to - from, got.size)
     }
+  } else {
+    fails
   }
 
   readings = read(from, to)
