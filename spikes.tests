@@ -285,6 +285,24 @@ test "the caller's own failure comes back from a view" {
   expect pyramid.columns(1, each(10, 9000), 2, (_, _) => fail Unplugged {}) fails Unplugged {}
 }
 
+data LostRead { number: Int }
+
+// The claims can't see the calls of `read` itself, so this counts them.
+test "whichever read fails, the view stops there with that failure" {
+  pyramid = pyramid_of(zeros(0, 200_000))
+  (width, reads_needed) = each((1, 2), (100, 2), (1000, 4), (210_000, 4))
+  for failing in 1..=reads_needed {
+    var reads = 0
+    expect pyramid.columns(200, 199_000, width, (a, b) => {
+      reads += 1
+      if reads == failing { fail LostRead { number: reads } }
+      zeros(a, b)
+    }) fails LostRead { number: failing }
+
+    expect reads == failing
+  }
+}
+
 test "each error says what was wrong" {
   expect "{ViewError.bad_range(5, 20, 10)}" == "5..20 isn't a range of the 10 readings"
   expect "{ViewError.bad_width(0)}" == "a view needs at least 1 column, and was given 0"
