@@ -37,13 +37,15 @@ fn main() {
 
 `columns` fails with a `ViewError` if the range runs backward or outside the readings, if the width is less than 1, or if `read` returns the wrong number of readings. If `read` itself fails, as reading a file may, you get that failure.
 
+The width has no upper limit, and one that's too large for memory stops the program. So if it comes from outside, as in a request to a server, limit it yourself.
+
 ## How it works
 The lowest level has a low and a high for each 256 readings, and each level above it has one for each 16 buckets of the level below. The pyramid keeps no raw readings, so **`read(from, to)` has to return the same readings that you added.** Only their count is checked. It's asked for at most 65,536 at once, and never for any outside the view.
 
 | Readings in a column | Where the columns meet | What's read back |
 |-|-|-|
 | 1,024 or more | At the edge of a bucket, within an eighth of a column of even spacing | Up to 255 readings at each end of the range, and none for the whole recording |
-| 1 to 1,024 | Evenly, to the nearest reading below | The range |
+| From 1 to just under 1,024 | Evenly, to the nearest reading below | The range |
 | Fewer than 1 | Each column shows the one reading under its left edge, so neighbors repeat | The range |
 
 ## The demo
@@ -80,16 +82,16 @@ These are proved of the code that runs, vector loops included, for every recordi
 - **How the readings were cut into chunks never changes an answer.**
 - A bad range or width is refused. Any other view succeeds, unless a read fails or has the wrong count, and then the view fails.
 - A view reads back nothing outside its range, and at most 65,536 readings at once. With 1,024 or more readings to a column, it makes at most two reads of up to 255, and none for the whole recording. A closer one makes at most one read, plus one for each 64,512 readings of its range.
-- After every `add`, the lowest level summarizes the readings, and each other level summarizes the one below.
-- `add` and `columns` always end, and don't panic, unless your `read` doesn't end or panics.
+- After every `add`, the lowest level summarizes the readings, and each other level summarizes the one below, as far as it has got. The upper levels catch up once in 1,048,576 readings.
+- `add` and `columns` always end, and don't panic, even on a bad request, unless your `read` doesn't end or panics.
 
 The claims are on `Pyramid` in spikes.stet, in terms that scans.stet and views.stet define. proved.stet states the first four for a recording that's in memory, by making the real calls.
 
 Where the proofs stop:
-- **Nothing checks that `read` returns the right readings.** If it returns the right number of wrong ones, you get wrong columns.
-- The claims about reads are about `read_exactly`, a small helper that makes every call of `read`. That it passes on just what `read` returns, and refuses a wrong count, is proved for a `read` that has no effects. For any other, such as one from a file, that step is left to tests, whose `read` counts its calls.
-- That a view has no call of `panic` to reach is proved for a `read` from memory. Its indexes and arithmetic are proved safe for any `read`.
-- Running out of memory isn't covered, and a huge width can do that.
+- **Nothing checks that `read` returns the right readings.** If it returns the right number of wrong ones, you get wrong columns. So if your file changes after it's added, a spike can vanish as you zoom in.
+- The claims about reads are about a small helper, `read_exactly`. Nothing proves that `read` is only called through it, once for each of its calls.
+- Some things are proved only for a `read` that has no effects: that the helper passes on what `read` returns, that it fails if `read` fails or has the wrong count, and that a view reaches no `panic`. For any other `read`, such as one from a file, they're left to tests, whose `read` counts its calls. Indexes and arithmetic are proved safe for any `read`.
+- Running out of memory isn't covered.
 - The proofs trust the compiler's vector instructions, and that sharing a loop among the cores gives a plain loop's result.
 
 Only tested:
@@ -102,4 +104,4 @@ The times above are measured by hand, and nothing checks them.
 
 The range, the width and the size of each read are checked on every call.
 
-`stet add` checks some of these proofs, which can take a couple of minutes the first time.
+`stet add` checks some of these proofs, which takes two or three minutes the first time. A release takes about a minute more, the first time and when you change your `read`. `stet add` also says that one loop may not terminate, but that loop is proved to end.
