@@ -17,7 +17,8 @@ fn main() {
   // The last argument reads raw readings back, from wherever you keep them.
   columns = pyramid.columns(0, pyramid.size, 4, (from, to) => readings[from..to])
   for column in columns {
-    Console.print("{column.from}..{column.to}: {column.low} to {column.high}")
+    extent = column.extent else continue
+    Console.print("{column.from}..{column.to}: {extent.low} to {extent.high}")
   }
 }
 ```
@@ -33,7 +34,7 @@ fn main() {
 | `Pyramid.new()` | Makes an empty pyramid. |
 | `add(chunk)` | Adds the next `i16` readings, in a chunk of any size. You can keep adding between views. |
 | `size` | How many readings have been added. |
-| `columns(from, to, width, read)` | Returns `width` columns for the readings `from..to`, which leaves out `to`. Each has its own `from`, `to`, `low` and `high`. An empty range has no columns. |
+| `columns(from, to, width, read)` | Returns `width` columns for the readings `from..to`, which leaves out `to`. Each has its own `from`, `to`, `extent` and `missing`. An empty range has no columns. |
 
 `columns` fails with a `ViewError` if the range runs backward or outside the readings, if the width is less than 1, or if `read` returns the wrong number of readings. If `read` itself fails, as reading a file may, you get that failure.
 

@@ -12,9 +12,11 @@ pub fn scan(readings: [i16]) -> (i16, i16) {
   (low, high)
 }
 
-// A view's columns, each as (from, to, low, high), worked out one at a time as README.md describes
-// them.
-pub fn view(readings: [i16], from: Int, to: Int, width: Int) -> List<(Int, Int, i16, i16)> {
+// A column's from and to, its low and high if it has any, and how many positions are missing.
+pub type Column = (Int, Int, (i16, i16)?, Int)
+
+// A view's columns, worked out one at a time as README.md describes them.
+pub fn view(readings: [i16], from: Int, to: Int, width: Int) -> List<Column> {
   var grid = 1
   for size in [256, 4096, 65_536, 1 << 20, 1 << 24] {
     if 4 * size * width <= to - from { grid = size }
@@ -27,8 +29,7 @@ pub fn view(readings: [i16], from: Int, to: Int, width: Int) -> List<(Int, Int, 
 
   List.filled_by(width, i => {
     end = max(edges[i + 1], edges[i] + 1)
-    (low, high) = scan(readings[edges[i]..end])
-    (edges[i], end, low, high)
+    (edges[i], end, some(scan(readings[edges[i]..end])), 0)
   })
 }
 

@@ -19,8 +19,8 @@ pub fn view(
   claim succeeds and result.size == width and views.covers(result, from, to)
   claim succeeds and views.is_laid_out(result, Layout.new(from, to, width))
   claim succeeds and every column in result {
-    column.low == readings[column.from..column.to].min()
-      and column.high == readings[column.from..column.to].max()
+    column.extent?.low == readings[column.from..column.to].min()
+      and column.extent?.high == readings[column.from..column.to].max()
   }
 
   feed(readings, chunk_sizes).columns(from, to, width, (a, b) => readings[a..b])
@@ -71,14 +71,14 @@ pub fn view_with_spike(
   claim succeeds
     and if every other in from..to { other == at or readings[other] < readings[at] } {
       every column in result {
-        (column.high == readings[at]) == (column.from <= at < column.to)
+        (column.extent?.high == readings[at]) == (column.from <= at < column.to)
       }
     }
 
   claim succeeds
     and if every other in from..to { other == at or readings[other] > readings[at] } {
       every column in result {
-        (column.low == readings[at]) == (column.from <= at < column.to)
+        (column.extent?.low == readings[at]) == (column.from <= at < column.to)
       }
     }
 

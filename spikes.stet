@@ -6,7 +6,7 @@ pub module
 // `must not panic` would also cover each caller's `read`.
 must only panic explicitly
 
-import ./extents { Extent, bucket_size }
+import ./extents { bucket_size }
 import ./layout { Layout, Span }
 import ./levels { Levels }
 import ./scans { scanned }
@@ -19,9 +19,18 @@ part proofs/spikes
 // and is far more than a column that's read raw can hold.
 pub const max_read = 65_536
 
-// One screen column: the readings from..to, where `to` is the one after the last, and the lowest
-// and highest of them.
-pub data Column { from: Size, to: Size, low: i16, high: i16 }
+// The `low` and the `high` of some readings.
+pub type Extent = extents.Extent
+
+// One screen column, which covers the positions from..to. `to` is the one after the last.
+pub data Column {
+  from: Size,
+  to: Size,
+  // The lowest and highest of its readings that arrived, or none if none did.
+  extent: Extent?,
+  // How many of its positions are missing.
+  missing: Size = 0,
+}
 
 pub type ViewError =
   // The range runs backward, or reaches outside the `size` readings that have been added.
@@ -178,7 +187,7 @@ fn Pyramid.wide_view<E>(
 
     span = layout.column(columns.size)
     extent = @extent(span, read)
-    columns.push(Column { from: span.from, to: span.to, low: extent.low, high: extent.high })
+    columns.push(Column { from: span.from, to: span.to, extent })
     if columns.size == 1
         and layout.width > 1
         and @levels.with_bucket_size(layout.grid) is some(level) {

@@ -60,6 +60,10 @@ test "a chunk that's shared among the cores can start and end anywhere in a buck
     == pyramid_of_chunks(readings, List.filled(66, 1000)).stored()
 }
 
+fn as_plain(column: Column) -> plain.Column {
+  (column.from, column.to, column.extent.map(extent => (extent.low, extent.high)), column.missing)
+}
+
 // Draws a view, and checks it against the rules and the plain version, which scans each column.
 fn checked_view(pyramid: Pyramid, readings: [i16], from: Int, to: Int, width: Int) -> List<Column> {
   columns = pyramid.columns(from, to, width, (a, b) => {
@@ -68,8 +72,7 @@ fn checked_view(pyramid: Pyramid, readings: [i16], from: Int, to: Int, width: In
   })
 
   expect columns.size == width and columns[0].from == from and columns[width - 1].to == to
-  expect columns.map(c => (Int(c.from), Int(c.to), c.low, c.high))
-    == plain.view(readings, from, to, width)
+  expect columns.map(as_plain) == plain.view(readings, from, to, width)
   for i, column in columns {
     if to - from < width { expect column.to - column.from == 1 }
     if i == 0 { continue }
@@ -83,8 +86,10 @@ fn checked_view(pyramid: Pyramid, readings: [i16], from: Int, to: Int, width: In
 
 test "a small view" {
   readings: List<i16> = [3, 1, 4, 1, 5, 9, 2, 6]
-  expect checked_view(pyramid_of(readings), readings, 1, 8, 2)
-    == [Column { from: 1, to: 4, low: 1, high: 4 }, Column { from: 4, to: 8, low: 2, high: 9 }]
+  expect checked_view(pyramid_of(readings), readings, 1, 8, 2) == [
+    Column { from: 1, to: 4, extent: Extent { low: 1, high: 4 } },
+    Column { from: 4, to: 8, extent: Extent { low: 2, high: 9 } },
+  ]
 }
 
 test "every view of a tiny recording matches a plain scan" {
@@ -171,11 +176,12 @@ test "a lone spike shows in just one column at every zoom" {
     (from, to) = (max(at - (size >> shift), 0), min(at + 1 + (size >> shift), size))
     for width in [2, 5] {
       columns = pyramid.columns(from, to, width, (a, b) => readings[a..b])
-      [spike] = columns.filter(column => column.low != 0 or column.high != 0) else {
+      [spike] = columns.filter(column => column.extent != Extent { low: 0, high: 0 }) else {
         panic("the spike isn't in just one column")
       }
 
-      expect spike.from <= at < spike.to and (spike.low == height or spike.high == height)
+      expect spike.from <= at < spike.to
+        and (spike.extent?.low == height or spike.extent?.high == height)
     }
   }
 }
@@ -186,7 +192,7 @@ test "a spike just outside the range doesn't show" {
   readings[from - 1] = 99
   readings[to] = -99
   columns = checked_view(pyramid_of(readings), readings, from, to, 3)
-  expect columns.all(column => column.low == 0 and column.high == 0)
+  expect columns.all(column => column.extent == Extent { low: 0, high: 0 })
 }
 
 test "a recording can be viewed while it grows" {

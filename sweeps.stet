@@ -6,7 +6,7 @@ import ./layout { Layout }
 import ./rows { Row, lanes }
 import ./scans { joined, scanned }
 import ./spikes { Column }
-import ./views { extent_of, follows }
+import ./views { follows, shows }
 import ./walks { Walk }
 
 part proofs/sweeps
@@ -32,7 +32,7 @@ pub simd fn over_readings(piece: [i16], origin: Size, layout: Layout, edit colum
 
       if walk.at >= end { break }
       (from, reading) = (walk.at, piece[walk.at - origin])
-      columns.push(Column { from, to: from + 1, low: reading, high: reading })
+      columns.push(Column { from, to: from + 1, extent: Extent { low: reading, high: reading } })
       _ = walk.next()
     }
 
@@ -48,7 +48,8 @@ pub simd fn over_readings(piece: [i16], origin: Size, layout: Layout, edit colum
       from = walk.at
       to = walk.next()
       (first, last) = (piece[from - origin], piece[to - 1 - origin])
-      columns.push(Column { from, to, low: min(first, last), high: max(first, last) })
+      extent = Extent { low: min(first, last), high: max(first, last) }
+      columns.push(Column { from, to, extent })
     }
   } else if walk.step < lanes {
     step = i16(walk.step)
@@ -64,7 +65,7 @@ pub simd fn over_readings(piece: [i16], origin: Size, layout: Layout, edit colum
       layout.even_boundaries_step(i)
       (from, to) = (columns[i].from - origin, columns[i].to - origin)
       prove 0 <= from and step <= to - from <= step + 1 and to <= piece.size - lanes
-      prove extent_of(columns[i]) == joined(extents.few_readings_row(piece, from, to, step))
+      prove shows(columns[i], joined(extents.few_readings_row(piece, from, to, step)))
     }
   } else {
     by_fours(edit walk, end, 1, edit columns, (from, to) => {
@@ -78,7 +79,7 @@ pub simd fn over_readings(piece: [i16], origin: Size, layout: Layout, edit colum
       layout.even_boundaries_step(i)
       (from, to) = (columns[i].from - origin, columns[i].to - origin)
       prove 0 <= from and from + lanes <= to <= piece.size
-      prove extent_of(columns[i]) == joined(extents.many_readings_row(piece[from..to]))
+      prove shows(columns[i], joined(extents.many_readings_row(piece[from..to])))
     }
   }
 
@@ -90,7 +91,7 @@ pub simd fn over_readings(piece: [i16], origin: Size, layout: Layout, edit colum
     to = walk.next()
     if to > end { return }
     extent = extents.of_readings(piece[from - origin..to - origin])
-    columns.push(Column { from, to, low: extent.low, high: extent.high })
+    columns.push(Column { from, to, extent })
   }
 }
 
@@ -150,7 +151,7 @@ inline fn by_fours(
   claim every i in old columns.size..columns.size {
     old walk.at <= walk.layout.even_boundary(i)
       and walk.layout.even_boundary(i + 1) <= end
-      and extent_of(columns[i]) == joined(row_of(columns[i].from, columns[i].to))
+      and shows(columns[i], joined(row_of(columns[i].from, columns[i].to)))
   }
 
   last_start = end - 4 * (walk.step + 1)
@@ -162,7 +163,7 @@ inline fn by_fours(
     invariant every i in old columns.size..columns.size {
       old walk.at <= walk.layout.even_boundary(i)
         and walk.layout.even_boundary(i + 1) <= end
-        and extent_of(columns[i]) == joined(row_of(columns[i].from, columns[i].to))
+        and shows(columns[i], joined(row_of(columns[i].from, columns[i].to)))
     }
 
     invariant walk.at == old walk.at or walk.at <= end
@@ -192,10 +193,10 @@ inline fn by_fours(
     four = rows.fold_four(row_of(a, b), row_of(b, c), row_of(c, d), row_of(d, e))
 
     // One `extend` would be slower, as it stores the four and then waits to load them again.
-    columns.push(Column { from: a, to: b, low: four[0], high: ~four[1] })
-    columns.push(Column { from: b, to: c, low: four[2], high: ~four[3] })
-    columns.push(Column { from: c, to: d, low: four[4], high: ~four[5] })
-    columns.push(Column { from: d, to: e, low: four[6], high: ~four[7] })
+    columns.push(Column { from: a, to: b, extent: Extent { low: four[0], high: ~four[1] } })
+    columns.push(Column { from: b, to: c, extent: Extent { low: four[2], high: ~four[3] } })
+    columns.push(Column { from: c, to: d, extent: Extent { low: four[4], high: ~four[5] } })
+    columns.push(Column { from: d, to: e, extent: Extent { low: four[6], high: ~four[7] } })
   }
 }
 
@@ -221,7 +222,7 @@ pub spec fn has_swept(
 // The column lies within the piece, and has the low and high of its readings.
 spec fn shows_readings(column: Column, piece: [i16], origin: Int) -> Bool {
   (from, to) = (column.from - origin, column.to - origin)
-  0 <= from <= to <= piece.size and extent_of(column) == scanned(piece[from..to])
+  0 <= from <= to <= piece.size and shows(column, scanned(piece[from..to]))
 }
 
 // The column covers whole buckets of `grid` readings, and has the extent of their pairs.
@@ -232,5 +233,5 @@ pub spec fn shows_buckets(column: Column, level: [i16], grid: Int) -> Bool {
   column.from == first * grid
     and column.to == end * grid
     and 0 <= first <= end <= level.size / 2
-    and extent_of(column) == joined(level[2 * first..2 * end])
+    and shows(column, joined(level[2 * first..2 * end]))
 }

@@ -19,7 +19,7 @@ test "a sweep over readings takes every column that fits in its piece, and no ot
 test "a sweep over buckets stops short of the level's end and the last column" {
   layout = Layout.new(100, each(4, 15, 16, 40) * 256 * 30 + 3000, 30)
   buckets = layout.to / 256 + each(-50, 0, 50)
-  var columns = [Column { from: 100, to: layout.column(0).to, low: 0, high: 0 }].list()
+  var columns = [Column { from: 100, to: layout.column(0).to, extent: none }].list()
   over_buckets(plain.jagged(2 * buckets, 2), layout, edit columns)
   expect 8 < columns.size < 30 and columns[columns.size - 1].to <= buckets * 256
 }

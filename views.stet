@@ -28,10 +28,13 @@ pub spec fn are_exact(columns: [Column], readings: [i16]) -> Bool {
 
 pub spec fn is_exact(column: Column, readings: [i16]) -> Bool {
   column.from <= column.to <= readings.size
-    and extent_of(column) == scanned(readings[column.from..column.to])
+    and shows(column, scanned(readings[column.from..column.to]))
 }
 
-pub spec fn extent_of(column: Column) -> Extent { Extent { low: column.low, high: column.high } }
+// The column has this extent, and says that nothing is missing.
+pub spec fn shows(column: Column, extent: Extent) -> Bool {
+  column.extent == extent and column.missing == 0
+}
 
 // These are all of the layout's columns.
 pub spec fn is_laid_out(columns: [Column], layout: Layout) -> Bool {

@@ -1,7 +1,7 @@
 // Times a charting program's day: 20 recordings of a billion readings, each of which is fed to a
 // pyramid and then viewed 1,500 times. It needs 2 GB, since each recording is made beforehand.
 import random
-import spikes { Column, Pyramid }
+import spikes { Column, Extent, Pyramid }
 
 const recording_size = 1_000_000_000
 const views = 1500
@@ -104,7 +104,8 @@ simd fn fill(edit part: [i16], first: i32, last: i32, salt: u32) {
 fn checksum_of(columns: [Column]) -> u64 {
   var sum: u64 = 0
   for column in columns {
-    extent = Int(column.low) * 65_536 + column.high
+    Extent { low, high } = column.extent else panic("nothing is missing")
+    extent = Int(low) * 65_536 + high
     sum = sum *% 1_000_003 +% u64.wrap(column.from *% 7919 +% column.to *% 104_729 +% extent)
   }
 

@@ -27,7 +27,7 @@ fn main() {
     for view in 0..views {
       from = (recording.size - size) / views * view
       columns = pyramid.columns(from, from + size, width, (a, b) => raw[..b - a])
-      checksum += columns[view].high
+      checksum += columns[view].extent?.high else panic("nothing is missing")
     }
 
     time = (Clock.monotonic() - start) / views

@@ -24,11 +24,12 @@ fn zoom_to_peak(pyramid: Pyramid, read: fn(Size, Size) -> List<i16>) {
   var from = 0, to = pyramid.size
   loop {
     columns = pyramid.columns(from, to, width, read)
-    peak = columns.max_by(column => column.high) else panic("the range isn't empty")
+    high = columns.filter_map(column => column.extent?.high).max() else panic("a reading arrived")
+    peak = columns.first_where(column => column.extent?.high == high) else panic("one has the high")
     Console.print("Readings {from.with_commas()} to {to.with_commas()}")
     draw(columns)
     if peak.to - peak.from == 1 {
-      Console.print("The spike is reading {peak.from.with_commas()}, at {peak.high}.")
+      Console.print("The spike is reading {peak.from.with_commas()}, at {high}.")
       return
     }
 
@@ -41,10 +42,14 @@ fn zoom_to_peak(pyramid: Pyramid, read: fn(Size, Size) -> List<i16>) {
 fn draw(columns: [Column]) {
   for row in reverse lowest_row..=highest_row {
     (bottom, top) = (row * row_height, (row + 1) * row_height)
-    cells =
-      columns.map(column => if column.high >= bottom and column.low < top { "█" } else { " " })
+    cells = columns.map(column => cell(column, bottom, top))
     Console.print("{"{bottom}".pad_start(6)} │{cells.join("")}".trim_end())
   }
 
   Console.print("")
+}
+
+fn cell(column: Column, bottom: Int, top: Int) -> Text {
+  if column.extent is some(extent) and extent.high >= bottom and extent.low < top { return "█" }
+  " "
 }

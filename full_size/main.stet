@@ -1,6 +1,6 @@
 // Checks the built package at full size, with real vector instructions and threads.
 import random
-import spikes { Column, Pyramid }
+import spikes { Column, Extent, Pyramid }
 import ../demo/recording
 
 fn main() {
@@ -51,7 +51,7 @@ fn check_view(pyramid: Pyramid, other: Pyramid, from: Int, to: Int, width: Int) 
   }
 
   if columns.size != width or covered != to { panic("{view}: the columns end at {covered}") }
-  if not columns.any(column => column.high == recording.spike) { panic("{view}: no spike") }
+  if not columns.any(column => column.extent?.high == recording.spike) { panic("{view}: no spike") }
 }
 
 fn plain_scan(from: Size, to: Size) -> Column {
@@ -63,7 +63,7 @@ fn plain_scan(from: Size, to: Size) -> Column {
     }
   }
 
-  Column { from, to, low, high }
+  Column { from, to, extent: Extent { low, high } }
 }
 
 // Views a recording after each chunk, until it has five levels. Half of the chunks end within a
@@ -106,7 +106,7 @@ fn check_past_32_bits() {
   if reads > 0 { panic("the whole view read back") }
   for column in columns {
     low: i16 = if column.from <= spike_at < column.to { -9 } else { 0 }
-    if column.low != low or column.high != 0 { panic("past 32 bits: {column} is wrong") }
+    if column.extent != (Extent { low, high: 0 }) { panic("past 32 bits: {column} is wrong") }
   }
 
   if columns[999].to != 4300 * quiet.size + 1 { panic("past 32 bits: the columns end early") }
