@@ -12,6 +12,21 @@ pub fn scan(readings: [i16]) -> (i16, i16) {
   (low, high)
 }
 
+// A position has a reading, or none if it's missing.
+pub fn missing(positions: [i16?]) -> Int { positions.count(position => position is none) }
+
+// Each run of missing positions in from..to, as (from, to).
+pub fn dropouts(positions: [i16?], from: Int, to: Int) -> List<(Int, Int)> {
+  var runs = List<(Int, Int)>(), start = from
+  for at in from..=to {
+    if at < to and positions[at] is none { continue }
+    if start < at { runs.push((start, at)) }
+    start = at + 1
+  }
+
+  runs
+}
+
 // A column's from and to, its low and high if it has any, and how many positions are missing.
 pub type Column = (Int, Int, (i16, i16)?, Int)
 

@@ -1,0 +1,88 @@
+// Keeps track of which positions are missing. Each question takes a binary search or two.
+
+import ./layout { Span }
+
+// The positions from..to are missing, and so are `missing_before` earlier ones.
+type Dropout { from: Size, to: Size, missing_before: Size }
+
+pub type Dropouts { runs: List<Dropout> }
+  claim are_apart(@runs) and are_counted(@runs)
+
+// The dropouts are in order, none is empty, and no two touch.
+spec fn are_apart(runs: [Dropout]) -> Bool {
+  every j in 0..runs.size {
+    runs[j].missing_before <= runs[j].from < runs[j].to
+      and every i in 0..j { runs[i].to < runs[j].from }
+  }
+}
+
+spec fn are_counted(runs: [Dropout]) -> Bool {
+  every i in 0..runs.size { runs[i].missing_before == missing_in_first(runs, i) }
+}
+
+// How many positions the first `count` dropouts have.
+spec fn missing_in_first(runs: [Dropout], count: Int) -> Int {
+  require 0 <= count <= runs.size
+
+  if count == 0 { return 0 }
+  last = runs[count - 1]
+  last.missing_before + last.to - last.from
+}
+
+pub spec fn Dropouts.has(self, position: Int) -> Bool {
+  any i in 0..@runs.size { @runs[i].from <= position < @runs[i].to }
+}
+
+// Where the last dropout ends.
+pub spec fn Dropouts.end(self) -> Int {
+  if @runs.size == 0 { 0 } else { @runs[@runs.size - 1].to }
+}
+
+pub fn Dropouts.new() -> Dropouts { Dropouts { runs: [] } }
+
+// Adds a dropout after all the others. If it touches the last, they become one.
+pub fn Dropouts.add(edit self, from: Size, to: Size) {
+  proved require @end() <= from < to
+  claim @end() == to
+  claim every position: Int {
+    @has(position) == ((old self).has(position) or from <= position < to)
+  }
+
+  if @runs.last()?.to == from {
+    @runs[@runs.size - 1].to = to
+  } else {
+    missing_before = @runs.last().map(last => last.missing_before + last.to - last.from) else 0
+    @runs.push(Dropout { from, to, missing_before })
+  }
+}
+
+// Returns how many of the positions from..to are missing.
+pub fn Dropouts.count(self, from: Size, to: Size) -> Size {
+  require from <= to
+
+  @missing_before(to) - @missing_before(from)
+}
+
+fn Dropouts.missing_before(self, position: Size) -> Size {
+  started = @started_before(position)
+  if started == 0 { return 0 }
+
+  last = @runs[started - 1]
+  last.missing_before + min(position, last.to) - last.from
+}
+
+// Returns the dropouts in from..to, in order and cut to that range.
+pub fn Dropouts.within(self, from: Size, to: Size) -> List<Span> {
+  require from <= to
+
+  if from == to { return [] }
+
+  ended = @runs.partition_point(run => run.to <= from)
+  @runs[ended..@started_before(to)].map(run => {
+    Span { from: max(run.from, from), to: min(run.to, to) }
+  })
+}
+
+fn Dropouts.started_before(self, position: Size) -> Size {
+  @runs.partition_point(run => run.from < position)
+}
