@@ -78,6 +78,18 @@ pub inline fn Levels.add(edit self, chunk: [i16], filled: Size, unfinished: Exte
   left_over
 }
 
+// Adds the `count` buckets that a dropout fills. Only the first can have readings, which came
+// before the dropout, and `unfinished` is their extent.
+pub fn Levels.add_missing(edit self, count: Size, unfinished: Extent) {
+  require count > 0
+
+  extents.push_pair(edit @levels[0], unfinished)
+
+  // Both numbers in the pair for `nothing` are its low.
+  @levels[0].grow_by(2 * (count - 1), extents.nothing.low)
+  summarize_new_batches(edit @levels)
+}
+
 fn append_on_cores(
   chunk: [i16],
   filled: Size,

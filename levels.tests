@@ -73,3 +73,16 @@ test "a chunk that's shared among the cores builds the same levels as smaller on
   for chunk in readings.chunks(1 << 14) { serial.add_readings(chunk) }
   expect shared_out == serial
 }
+
+test "a dropout's buckets have no readings at any level, and hide none beside them" {
+  count = each(1, 2, 4095, 4096, 9000)
+  var levels = Levels.new(), one_by_one = Levels.new()
+  levels.add_missing(count, Extent { low: 3, high: 4 })
+  one_by_one.add_bucket(Extent { low: 3, high: 4 })
+  for _ in 1..count { one_by_one.add_missing(1, extents.nothing) }
+  expect levels == one_by_one
+
+  levels.add_bucket(Extent { low: 5, high: 6 })
+  expect levels.extent(1, count) == extents.nothing
+  expect levels.extent(0, count + 1) == Extent { low: 3, high: 6 }
+}

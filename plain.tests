@@ -66,3 +66,23 @@ pub fn jagged(size: Size, seed: u64) -> List<i16> {
   var rng = random.new(seed)
   List.filled_by(size, _ => i16((rng.below(65_536) - 32_768) / (1 + rng.below(300))))
 }
+
+// Jagged readings with dropouts. The seed decides whether each of the two comes in short runs or in
+// long ones, and some runs end at the edge of a bucket.
+pub fn patchy(size: Size, seed: u64) -> List<i16?> {
+  var rng = random.new(seed), positions = jagged(size, seed).map(reading => some(reading))
+  (missing_bits, arrived_bits) = (1 + rng.below(18), 1 + rng.below(18))
+  var at = 0, is_missing = rng.below(2) == 0
+  while at < size {
+    var end =
+      at + 1 + rng.below(1 << rng.below(if is_missing { missing_bits } else { arrived_bits }))
+    if rng.below(16) == 0 { end = end.round_up(256) }
+    if is_missing {
+      for i in at..min(end, size) { positions[i] = none }
+    }
+
+    (at, is_missing) = (end, not is_missing)
+  }
+
+  positions
+}

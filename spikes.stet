@@ -6,8 +6,9 @@ pub module
 // `must not panic` would also cover each caller's `read`.
 must only panic explicitly
 
+import ./dropouts { Dropouts }
 import ./extents { bucket_size }
-import ./layout { Layout, Span }
+import ./layout { Layout }
 import ./levels { Levels }
 import ./scans { scanned }
 import ./sweeps
@@ -18,6 +19,12 @@ part proofs/spikes
 // The most readings that a view asks its caller for at once. It's 128 KB, which stays in the cache,
 // and is far more than a column that's read raw can hold.
 pub const max_read = 65_536
+
+// The most readings that one report can say are missing.
+pub const max_missing = 10_000_000_000
+
+// The positions `from`..`to`, where `to` is the one after the last.
+pub type Span = layout.Span
 
 // The `low` and the `high` of some readings.
 pub type Extent = extents.Extent
@@ -33,7 +40,7 @@ pub data Column {
 }
 
 pub type ViewError =
-  // The range runs backward, or reaches outside the `size` readings that have been added.
+  // The range runs backward, or reaches outside the recording's `size` positions.
   | bad_range(from: Int, to: Int, size: Size)
   // The width is less than 1.
   | bad_width(Int)
@@ -50,13 +57,24 @@ ViewError is Shown {
   }
 }
 
+// A count of missing readings is below 0 or above `max_missing`.
+pub data BadCount { count: Int }
+
+BadCount is Shown {
+  fn text(self) -> Text {
+    "a count of missing readings has to be from 0 to {max_missing}, and was {@count}"
+  }
+}
+
 // A summary of a recording, in less than a hundredth of its memory. It keeps no raw readings.
 pub type Pyramid {
-  // How many readings have been added.
+  // How many positions there are, counting those that are missing.
   pub readonly size: Size,
+  // These summarize the readings that arrived. A bucket in which none did has `extents.nothing`.
   levels: Levels,
   // The extent of the newest readings, which don't yet fill a bucket.
   unfinished: Extent,
+  missing: Dropouts,
   // Every reading that has been added. Only claims can see it, and it takes no memory.
   pub readonly readings: ProofOnly<List<i16>>,
 }
@@ -67,7 +85,13 @@ pub type Pyramid {
 pub fn Pyramid.new() -> Pyramid {
   claim result.readings.size == 0
 
-  Pyramid { size: 0, levels: Levels.new(), unfinished: extents.nothing, readings: proof_only([]) }
+  Pyramid {
+    size: 0,
+    levels: Levels.new(),
+    unfinished: extents.nothing,
+    missing: Dropouts.new(),
+    readings: proof_only([]),
+  }
 }
 
 // Adds the recording's next readings. A chunk can have any size, and isn't needed after the call.
@@ -84,6 +108,37 @@ pub fn Pyramid.add(edit self, chunk: [i16]) {
   } else {
     @unfinished = @levels.add(chunk, filled, @unfinished)
   }
+}
+
+// Says that the recording's next `count` readings are missing.
+fn Pyramid.add_missing(edit self, count: Int) fails BadCount {
+  if not (0 <= count <= max_missing) { fail BadCount { count } }
+  if count == 0 { return }
+
+  buckets = (@size % bucket_size + count) / bucket_size
+  if buckets > 0 {
+    @levels.add_missing(buckets, @unfinished)
+    @unfinished = extents.nothing
+  }
+
+  @missing.add(@size, @size + count)
+  @size += count
+}
+
+// Returns how many of the positions from..to are missing.
+pub fn Pyramid.count_missing(self, from: Int, to: Int) -> Size fails ViewError {
+  @check_range(from, to)
+  @missing.count(from, to)
+}
+
+// Returns the dropouts in from..to, in order and cut to that range. No two of them touch.
+pub fn Pyramid.dropouts(self, from: Int, to: Int) -> List<Span> fails ViewError {
+  @check_range(from, to)
+  @missing.within(from, to)
+}
+
+inline fn Pyramid.check_range(self, from: Int, to: Int) fails ViewError {
+  if not (0 <= from <= to <= @size) { fail ViewError.bad_range(from, to, @size) }
 }
 
 // Returns `width` columns that cover the readings from..to, or no columns if that range is empty.
@@ -136,7 +191,7 @@ pub fn Pyramid.columns<E>(
   claim read_exactly.calls.size
     <= if to - from < 1024 * width { 1 + max(to - from, 0) / 64_512 } else { 2 }
 
-  if not (0 <= from <= to <= @size) { fail ViewError.bad_range(from, to, @size) }
+  @check_range(from, to)
   if width < 1 { fail ViewError.bad_width(width) }
   if from == to { return [] }
 

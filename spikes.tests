@@ -21,9 +21,9 @@ fn pyramid_of_chunks(readings: [i16], sizes: [u16]) -> Pyramid {
 }
 
 // All that a pyramid stores. It has no `==`, since one of its fields is only for proofs.
-fn Pyramid.stored(self) -> (Size, Levels, Extent) {
-  Pyramid { size, levels, unfinished, readings: _ } = self
-  (size, levels, unfinished)
+fn Pyramid.stored(self) -> (Size, Levels, Extent, Dropouts) {
+  Pyramid { size, levels, unfinished, missing, readings: _ } = self
+  (size, levels, unfinished, missing)
 }
 
 test "a bucket that's filled over several chunks has all of their readings" {
@@ -313,4 +313,74 @@ test "each error says what was wrong" {
   expect "{ViewError.bad_range(5, 20, 10)}" == "5..20 isn't a range of the 10 readings"
   expect "{ViewError.bad_width(0)}" == "a view needs at least 1 column, and was given 0"
   expect "{ViewError.wrong_count(8, 7)}" == "asked to read back 8 readings, but got 7"
+  expect "{BadCount { count: -1 }}"
+    == "a count of missing readings has to be from 0 to 10000000000, and was -1"
+}
+
+// Adds each run of readings as one chunk, and each dropout in one report.
+fn Pyramid.add_positions(edit self, positions: [i16?]) {
+  for run in positions.chunks_by(position => position is none) {
+    if run[0] is none { @add_missing(run.size) } else { @add(run.filter_map(reading => reading)) }
+  }
+}
+
+fn pyramid_of_positions(positions: [i16?]) -> Pyramid {
+  var pyramid = Pyramid.new()
+  pyramid.add_positions(positions)
+  pyramid
+}
+
+const two_dropouts: List<i16?> = [5, 900, none, none, none, none, none, -3, 7, 6, none, none]
+
+// The pyramid of `two_dropouts`, whose first dropout is reported whole or in pieces.
+fn pyramid_with_two_dropouts(is_in_pieces: Bool) -> Pyramid {
+  if not is_in_pieces { return pyramid_of_positions(two_dropouts) }
+
+  var pyramid = pyramid_of([5, 900])
+  pyramid.add_missing(2)
+  pyramid.add_missing(0)
+  pyramid.add([])
+  pyramid.add_missing(3)
+  pyramid.add([-3, 7, 6])
+  pyramid.add_missing(2)
+  pyramid
+}
+
+test "a range's missing positions are counted, and its dropouts are cut to it" {
+  pyramid = pyramid_with_two_dropouts(each(false, true))
+  expect pyramid.size == 12
+  expect pyramid.count_missing(0, 12) == 7
+  expect pyramid.dropouts(0, 12) == [Span { from: 2, to: 7 }, Span { from: 10, to: 12 }]
+  expect pyramid.count_missing(3, 11) == 5
+  expect pyramid.dropouts(3, 11) == [Span { from: 3, to: 7 }, Span { from: 10, to: 11 }]
+  expect pyramid.count_missing(0, 7) == 5
+  for (from, to) in [(7, 10), (4, 4)] {
+    expect pyramid.count_missing(from, to) == 0 and pyramid.dropouts(from, to) == []
+  }
+
+  for (from, to) in [(0, 13), (5, 4), (-1, 3), (13, 13), (Int.min_value(), Int.max_value())] {
+    expect pyramid.count_missing(from, to) fails ViewError.bad_range(from, to, 12)
+    expect pyramid.dropouts(from, to) fails ViewError.bad_range(from, to, 12)
+  }
+}
+
+test "a count of 0 does nothing, and a bad one is refused and changes nothing" {
+  var pyramid = pyramid_of([4])
+  pyramid.add_missing(0)
+  for count in [-1, 10_000_000_001, Int.min_value(), Int.max_value()] {
+    expect pyramid.add_missing(count) fails BadCount { count }
+  }
+
+  expect pyramid.size == 1 and pyramid.stored() == pyramid_of([4]).stored()
+}
+
+test "any pieces of readings and dropouts build the same pyramid" (seed: u64, size: u16) {
+  positions = plain.patchy(size, seed)
+  var pyramid = Pyramid.new(), rng = random.new(seed)
+  while pyramid.size < size {
+    end = min(pyramid.size + rng.below(2 << rng.below(12)), size)
+    pyramid.add_positions(positions[pyramid.size..end])
+  }
+
+  expect pyramid.stored() == pyramid_of_positions(positions).stored()
 }
