@@ -55,6 +55,18 @@ pub fn Layout.column(self, index: Int) -> Span {
   Span { from: start, to: max(@boundary(index + 1), start + 1) }
 }
 
+// Returns what each column covers, from the one at `first` to the last that ends by `end`.
+pub fn Layout.columns_up_to(self, first: Size, end: Size) -> List<Span> {
+  var spans = List<Span>()
+  for index in first..@width {
+    span = @column(index)
+    if span.to > end { break }
+    spans.push(span)
+  }
+
+  spans
+}
+
 fn Layout.boundary(self, index: Int) -> Size {
   require 0 <= index <= @width
   claim result == @edge(index)

@@ -31,7 +31,7 @@ pub fn dropouts(positions: [i16?], from: Int, to: Int) -> List<(Int, Int)> {
 pub type Column = (Int, Int, (i16, i16)?, Int)
 
 // A view's columns, worked out one at a time as README.md describes them.
-pub fn view(readings: [i16], from: Int, to: Int, width: Int) -> List<Column> {
+pub fn view(positions: [i16?], from: Int, to: Int, width: Int) -> List<Column> {
   var grid = 1
   for size in [256, 4096, 65_536, 1 << 20, 1 << 24] {
     if 4 * size * width <= to - from { grid = size }
@@ -44,7 +44,9 @@ pub fn view(readings: [i16], from: Int, to: Int, width: Int) -> List<Column> {
 
   List.filled_by(width, i => {
     end = max(edges[i + 1], edges[i] + 1)
-    (edges[i], end, some(scan(readings[edges[i]..end])), 0)
+    own = positions[edges[i]..end]
+    readings = own.filter_map(reading => reading)
+    (edges[i], end, if readings.is_empty() { none } else { some(scan(readings)) }, missing(own))
   })
 }
 

@@ -111,7 +111,7 @@ pub fn Pyramid.add(edit self, chunk: [i16]) {
 }
 
 // Says that the recording's next `count` readings are missing.
-fn Pyramid.add_missing(edit self, count: Int) fails BadCount {
+pub fn Pyramid.add_missing(edit self, count: Int) fails BadCount {
   if not (0 <= count <= max_missing) { fail BadCount { count } }
   if count == 0 { return }
 
@@ -141,10 +141,11 @@ inline fn Pyramid.check_range(self, from: Int, to: Int) fails ViewError {
   if not (0 <= from <= to <= @size) { fail ViewError.bad_range(from, to, @size) }
 }
 
-// Returns `width` columns that cover the readings from..to, or no columns if that range is empty.
+// Returns `width` columns that cover the positions from..to, or no columns if that range is empty.
 //
-// `read(a, b)` has to return the readings a..b just as they were added. It's only asked for parts
-// of from..to, and for at most `max_read` readings at once. If it fails, so does this call.
+// `read(a, b)` has to return the readings at the positions a..b, just as they were added. It's only
+// asked for parts of from..to in which nothing is missing, and for at most `max_read` readings at
+// once. If it fails, so does this call.
 pub fn Pyramid.columns<E>(
   self,
   from: Int,
@@ -196,11 +197,7 @@ pub fn Pyramid.columns<E>(
   if from == to { return [] }
 
   layout = Layout.new(from, to, width)
-  columns = if layout.grid == 1 {
-    close_view(layout, read, @readings)
-  } else {
-    @wide_view(layout, read)
-  }
+  columns = if layout.grid == 1 { @close_view(layout, read) } else { @wide_view(layout, read) }
 
   proof layout_covers_its_range(layout, columns)
   columns
@@ -253,7 +250,16 @@ fn Pyramid.wide_view<E>(
     }
   }
 
+  if @missing.count(layout.from, layout.to) > 0 { @mark_missing(edit columns) }
   columns
+}
+
+// The levels don't know how much is missing, so this completes the columns that came from them.
+fn Pyramid.mark_missing(self, edit columns: [Column]) {
+  for edit column in columns {
+    column.missing = @missing.count(column.from, column.to)
+    if column.missing == column.to - column.from { column.extent = none }
+  }
 }
 
 // Returns the extent of a column that's wider than a bucket. Only a view's two ends can fall inside
@@ -281,39 +287,39 @@ fn Pyramid.extent<E>(self, span: Span, read: fn(Size, Size) -> List<i16> fails E
 
   var extent = @levels.extent(from / bucket_size, to / bucket_size)
   if span.from < from {
-    extent = extent.join(extents.of_readings(read_exactly(span.from, from, read)))
+    extent = extent.join(extents.of_readings(@read_arrived(span.from, from, read)))
   }
 
   if span.to == @size { return extent.join(@unfinished) }
   if to < span.to {
-    extent = extent.join(extents.of_readings(read_exactly(to, span.to, read)))
+    extent = extent.join(extents.of_readings(@read_arrived(to, span.to, read)))
   }
 
   extent
 }
 
 // Scans the raw readings, which it reads a piece at a time.
-fn close_view<E>(
+fn Pyramid.close_view<E>(
+  self,
   layout: Layout,
   read: fn(Size, Size) -> List<i16> fails E,
-  readings: ProofOnly<List<i16>>,
 ) -> List<Column> fails ViewError | E {
   require layout.grid == 1
-  proved require layout.to <= readings.size
+  proved require layout.to <= @size
   claim terminates
   claim if succeeds { read_exactly never failed } else { read_exactly failed _ }
-  claim if reads_back(read, readings) { succeeds and are_exact(result, readings) }
+  claim if reads_back(read, @readings) { succeeds and are_exact(result, @readings) }
   claim read_exactly.calls.size <= 1 + (layout.to - layout.from) / (max_read - 1024)
   claim if succeeds { is_laid_out(result, layout) }
 
-  claim if succeeds and reads_were_true(readings) { are_exact(result, readings) }
+  claim if succeeds and reads_were_true(@readings) { are_exact(result, @readings) }
 
   var columns = List<Column>()
   while columns.size < layout.width {
     // The columns so far are right.
     invariant follows(layout, columns, []) and read_exactly never failed
-    invariant if reads_were_true(readings) { are_exact(columns, readings) }
-    invariant if reads_back(read, readings) { are_exact(columns, readings) }
+    invariant if reads_were_true(@readings) { are_exact(columns, @readings) }
+    invariant if reads_back(read, @readings) { are_exact(columns, @readings) }
 
     // A column has at most 1,024 readings, so each piece but the last is nearly all used.
     invariant read_exactly.calls.size <= 1 + (layout.to - layout.from) / (max_read - 1024)
@@ -324,13 +330,60 @@ fn close_view<E>(
     made = columns.size
     proof layout.even_boundaries_step(made)
     from = layout.column(made).from
-    piece = read_exactly(from, min(from + max_read, layout.to), read)
-    columns.reserve_exact(layout.width - made)
-    sweeps.over_readings(piece, from, layout, edit columns)
+    to = min(from + max_read, layout.to)
+    if @missing.count(from, to) == 0 {
+      piece = read_exactly(from, to, read)
+      columns.reserve_exact(layout.width - made)
+      sweeps.over_readings(piece, from, layout, edit columns)
+    } else {
+      columns.append(@scan_around_dropouts(layout.columns_up_to(made, to), read))
+    }
+
     proof if columns.size < layout.width { layout.even_boundaries_step(columns.size) }
   }
 
   columns
+}
+
+// Makes the columns of a piece that has dropouts. It reads no further than its last column, since a
+// dropout that two pieces shared would split a read in each.
+fn Pyramid.scan_around_dropouts<E>(
+  self,
+  spans: [Span],
+  read: fn(Size, Size) -> List<i16> fails E,
+) -> List<Column> fails ViewError | E {
+  origin = spans[0].from
+  readings = @read_arrived(origin, spans[spans.size - 1].to, read)
+  spans.map(span => @scan_column(span, readings, origin))
+}
+
+// `readings` are those that arrived, from the position `origin` on.
+fn Pyramid.scan_column(self, span: Span, readings: [i16], origin: Size) -> Column {
+  Span { from, to } = span
+  own = readings[@count_arrived(origin, from)..@count_arrived(origin, to)]
+  extent = if own.is_empty() { none } else { some(extents.of_readings(own)) }
+  Column { from, to, extent, missing: to - from - own.size }
+}
+
+fn Pyramid.count_arrived(self, from: Size, to: Size) -> Size {
+  to - from - @missing.count(from, to)
+}
+
+// Returns the readings that arrived in from..to, with one read for each run of them.
+fn Pyramid.read_arrived<E>(
+  self,
+  from: Size,
+  to: Size,
+  read: fn(Size, Size) -> List<i16> fails E,
+) -> List<i16> fails ViewError | E {
+  var readings = List<i16>(), at = from
+  for dropout in @missing.within(from, to) {
+    if at < dropout.from { readings.append(read_exactly(at, dropout.from, read)) }
+    at = dropout.to
+  }
+
+  if at < to { readings.append(read_exactly(at, to, read)) }
+  readings
 }
 
 fn read_exactly<E>(from: Size, to: Size, read: fn(Size, Size) -> List<i16> fails E) -> List<i16>

@@ -64,15 +64,37 @@ fn as_plain(column: Column) -> plain.Column {
   (column.from, column.to, column.extent.map(extent => (extent.low, extent.high)), column.missing)
 }
 
-// Draws a view, and checks it against the rules and the plain version, which scans each column.
 fn checked_view(pyramid: Pyramid, readings: [i16], from: Int, to: Int, width: Int) -> List<Column> {
+  checked_patchy_view(pyramid, readings.map(reading => some(reading)), from, to, width)
+}
+
+// Draws a view, and checks it against the rules and the plain version, which scans each column.
+fn checked_patchy_view(
+  pyramid: Pyramid,
+  positions: [i16?],
+  from: Int,
+  to: Int,
+  width: Int,
+) -> List<Column> {
+  var reads = 0, read_back = 0
   columns = pyramid.columns(from, to, width, (a, b) => {
     expect from <= a < b <= to and b - a <= 65_536
-    readings[a..b]
+    reads += 1
+    read_back += b - a
+    positions[a..b].map(reading => reading else panic("{a}..{b} has a missing position"))
   })
 
+  dropouts = pyramid.dropouts(from, to).size
+  if to - from < 1024 * width {
+    expect reads <= 1 + (to - from) / 64_512 + dropouts and read_back <= 1050 * width
+  } else if from == 0 and to == pyramid.size {
+    expect reads == 0
+  } else {
+    expect reads <= 2 + dropouts and read_back <= 510
+  }
+
   expect columns.size == width and columns[0].from == from and columns[width - 1].to == to
-  expect columns.map(as_plain) == plain.view(readings, from, to, width)
+  expect columns.map(as_plain) == plain.view(positions, from, to, width)
   for i, column in columns {
     if to - from < width { expect column.to - column.from == 1 }
     if i == 0 { continue }
@@ -383,4 +405,142 @@ test "any pieces of readings and dropouts build the same pyramid" (seed: u64, si
   }
 
   expect pyramid.stored() == pyramid_of_positions(positions).stored()
+}
+
+fn column(from: Size, to: Size, low: i16, high: i16, missing: Size) -> Column {
+  Column { from, to, extent: Extent { low, high }, missing }
+}
+
+fn blank(from: Size, to: Size) -> Column { Column { from, to, extent: none, missing: to - from } }
+
+fn unplugged(_from: Size, _to: Size) -> List<i16> { fail Unplugged {} }
+
+test "a column shows the readings that arrived, and counts those that didn't" {
+  pyramid = pyramid_with_two_dropouts(each(false, true))
+  expect checked_patchy_view(pyramid, two_dropouts, 0, 12, 4)
+    == [column(0, 3, 5, 900, 1), blank(3, 6), column(6, 9, -3, 7, 1), column(9, 12, 6, 6, 2)]
+  expect checked_patchy_view(pyramid, two_dropouts, 0, 12, 1) == [column(0, 12, -3, 900, 7)]
+}
+
+test "a view of a dropout needs no read, and a bad read beside one fails the view" {
+  pyramid = pyramid_of_positions(two_dropouts)
+  expect pyramid.columns(2, 7, 1, unplugged) == [blank(2, 7)]
+  expect pyramid.columns(2, 8, 1, unplugged) fails Unplugged {}
+  expect pyramid.columns(0, 12, 4, (a, b) => zeros(a, b - 1)) fails ViewError.wrong_count(2, 1)
+
+  // The two reads would add up to the right count.
+  expect pyramid.columns(0, 12, 4, (a, b) => zeros(b - a, 5)) fails ViewError.wrong_count(2, 3)
+}
+
+test "whichever part of a split read fails, the view stops there with that failure" {
+  var positions = List.filled(9000, some(i16(0)))
+  positions[220] = none
+  positions[8200] = none
+  pyramid = pyramid_of_positions(positions)
+  (width, reads_needed) = each((2, 4), (100, 3))
+  for failing in 1..=reads_needed {
+    var reads = 0
+    expect pyramid.columns(200, 8250, width, (a, b) => {
+      reads += 1
+      if reads == failing { fail LostRead { number: reads } }
+      zeros(a, b)
+    }) fails LostRead { number: failing }
+
+    expect reads == failing
+  }
+}
+
+test "no value is set aside to mean missing" {
+  positions: List<i16?> = [-32_768, none, 32_767]
+  (least, greatest) = (column(0, 1, -32_768, -32_768, 0), column(2, 3, 32_767, 32_767, 0))
+  expect checked_patchy_view(pyramid_of_positions(positions), positions, 0, 3, 6)
+    == [least, least, blank(1, 2), blank(1, 2), greatest, greatest]
+}
+
+test "a dropout can come first, and a recording can be viewed before any reading arrives" {
+  var pyramid = Pyramid.new()
+  pyramid.add_missing(4)
+  expect pyramid.size == 4 and pyramid.columns(0, 4, 2, unplugged) == [blank(0, 2), blank(2, 4)]
+
+  pyramid.add([8])
+  expect checked_patchy_view(pyramid, [none, none, none, none, 8], 0, 5, 2)
+    == [blank(0, 2), column(2, 5, 8, 8, 2)]
+}
+
+test "a wide view shows a surge before a long dropout, and a lone reading between two" {
+  var positions = List.filled_by(1_000_000, at => {
+    if 249_000 <= at < 760_000 or at == 900_000 { none } else { some(i16(10)) }
+  })
+
+  positions[248_999] = 900
+  positions[600_000] = -700
+  pyramid = pyramid_of_positions(positions)
+  expect pyramid.columns(0, 1_000_000, 4, unplugged) == [
+    column(0, 249_856, 10, 900, 856),
+    blank(249_856, 499_712),
+    column(499_712, 749_568, -700, -700, 249_855),
+    column(749_568, 1_000_000, 10, 10, 10_433),
+  ]
+  expect checked_patchy_view(pyramid, positions, 248_990, 760_010, 2)
+    == [column(248_990, 503_808, 10, 900, 254_808), column(503_808, 760_010, -700, 10, 256_191)]
+}
+
+test "every view of every pattern of dropouts in a tiny recording matches a plain scan" {
+  readings: List<i16> = [0, 32_767, -1, -32_768, 7, 2]
+  for pattern in 0..64 {
+    positions =
+      List.filled_by(6, i => if (pattern >> i) & 1 == 1 { none } else { some(readings[i]) })
+    pyramid = pyramid_of_positions(positions)
+    for to in 1..=6 {
+      for from in 0..to {
+        for width in 1..=13 { _ = checked_patchy_view(pyramid, positions, from, to, width) }
+      }
+    }
+  }
+}
+
+test "views of a growing recording with dropouts match a plain scan at any zoom" (seed: u64) {
+  var rng = random.new(~seed), pyramid = Pyramid.new()
+  positions = plain.patchy(1 + rng.below(1 << (8 + rng.below(10))), seed)
+  for piece in positions.chunks(1 + positions.size / 4) {
+    pyramid.add_positions(piece)
+    from = rng.below(pyramid.size)
+    to = from + 1 + rng.below(pyramid.size - from)
+    for (a, b) in [(from, to), (from, pyramid.size), (0, pyramid.size)] {
+      _ = checked_patchy_view(pyramid, positions, a, b, 1 + rng.below(1 << rng.below(10)))
+    }
+  }
+}
+
+test "a close view matches a plain scan wherever a dropout lies among its pieces" {
+  var positions = plain.jagged(140_000, 12).map(reading => some(reading))
+  (from, to) =
+    each((0, 1), (65_535, 65_536), (65_536, 65_537), (60_000, 135_000), (139_999, 140_000))
+  for at in from..to { positions[at] = none }
+  _ = checked_patchy_view(
+    pyramid_of_positions(positions),
+    positions,
+    0,
+    140_000,
+    each(140, 150_000),
+  )
+}
+
+// With nothing missing, both of the view's pieces would have 65,000..65,536.
+test "dropouts where two pieces would overlap add only one read each" {
+  var positions = List.filled(100_000, some(i16(1)))
+  for at in 65_100..65_500 by 2 { positions[at] = none }
+  _ = checked_patchy_view(pyramid_of_positions(positions), positions, 0, 100_000, 100)
+}
+
+test "the upper levels catch up in the middle of a dropout" {
+  var positions = plain.patchy(1_300_000, 13)
+  for at in 800_000..1_100_000 { positions[at] = none }
+  var pyramid = Pyramid.new()
+  for size in [1_100_000, 1_300_000] {
+    pyramid.add_positions(positions[pyramid.size..size])
+    for (from, width) in [(0, 400), (77, 50), (0, 4)] {
+      _ = checked_patchy_view(pyramid, positions, from, size, width)
+    }
+  }
 }
