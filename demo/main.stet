@@ -1,5 +1,5 @@
 // Feeds a billion readings to a pyramid, and then zooms in on the highest, drawing a chart at each
-// step.
+// step. Dropouts are shaded.
 import spikes { Column, Pyramid }
 import ./recording
 
@@ -13,11 +13,24 @@ const highest_row = 7
 
 fn main() {
   var pyramid = Pyramid.new()
-  for from in 0..recording.size by chunk_size {
-    pyramid.add(recording.read(from, min(from + chunk_size, recording.size)))
+  for (from, to) in recording.dropouts {
+    feed_up_to(edit pyramid, from)
+    pyramid.add_missing(to - from)
   }
 
+  feed_up_to(edit pyramid, recording.size)
+  for dropout in pyramid.dropouts(0, pyramid.size) {
+    Console.print("░ Missing: {dropout.from.with_commas()} to {dropout.to.with_commas()}")
+  }
+
+  Console.print("")
   zoom_to_peak(pyramid, recording.read)
+}
+
+fn feed_up_to(edit pyramid: Pyramid, end: Size) {
+  while pyramid.size < end {
+    pyramid.add(recording.read(pyramid.size, min(pyramid.size + chunk_size, end)))
+  }
 }
 
 fn zoom_to_peak(pyramid: Pyramid, read: fn(Size, Size) -> List<i16>) {
@@ -51,5 +64,7 @@ fn draw(columns: [Column]) {
 
 fn cell(column: Column, bottom: Int, top: Int) -> Text {
   if column.extent is some(extent) and extent.high >= bottom and extent.low < top { return "█" }
-  " "
+
+  // A column is shaded if most of it is missing.
+  if 2 * column.missing > column.to - column.from { "░" } else { " " }
 }

@@ -13,3 +13,14 @@ test "zooming finds the spike, and every chart on the way shows it" {
   top_rows = text.lines().filter(line => line.starts_with(" 28672"))
   expect top_rows.size == 4 and top_rows.all(row => row.count("█") == 1)
 }
+
+test "a dropout is shaded, and isn't drawn as a value" {
+  var pyramid = Pyramid.new(), stdout = FakeStdout.new()
+  pyramid.add([5])
+  pyramid.add_missing(2)
+  pyramid.add([5])
+  with Console = edit stdout { draw(pyramid.columns(0, 4, 4, (_, _) => [5])) }
+
+  text = stdout.out.utf8_lossy()
+  expect text.count("     0 │█░░█\n") == 1 and text.count("│ ░░\n") == 11
+}

@@ -7,6 +7,9 @@ pub const size = 1_000_000_000
 pub const spike_at = 618_033_988
 pub const spike: i16 = 30_000
 
+// Each is a (from, to). The sensor is dead for a long while, and a packet is lost after the spike.
+pub const dropouts = [(200_000_000, 290_000_000), (spike_at + 1, spike_at + 13)]
+
 pub fn read(from: Size, to: Size) -> List<i16> {
   var readings = List.filled(to - from, i16(0))
   fill(edit readings, u32(from))

@@ -14,6 +14,7 @@ import resource, subprocess, sys
 
 text = subprocess.check_output([sys.argv[1]]).decode()
 assert text.endswith("The spike is reading 618,033,988, at 30000.\n"), text
+assert "Missing: 200,000,000 to 290,000,000" in text and "░" * 7 in text, text
 peak = resource.getrusage(resource.RUSAGE_CHILDREN).ru_maxrss
 peak_mb = peak >> (20 if sys.platform == "darwin" else 10)
 assert peak_mb < 64, f"the demo took {peak_mb} MB"
