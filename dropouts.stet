@@ -63,8 +63,29 @@ pub fn Dropouts.count(self, from: Size, to: Size) -> Size {
   @missing_before(to) - @missing_before(from)
 }
 
-fn Dropouts.missing_before(self, position: Size) -> Size {
-  started = @started_before(position)
+pub fn Dropouts.missing_before(self, position: Size) -> Size {
+  @missing_up_to(position, @started_before(position))
+}
+
+// Like `missing_before`, for many positions. Their searches go in step, so that their waits for
+// memory overlap. That's several times as fast if the dropouts aren't in the cache.
+pub fn Dropouts.missing_before_each(self, positions: [Size]) -> List<Size> {
+  // Each search has passed `started[i]` dropouts, and may pass up to `left` more.
+  var started = List.filled(positions.size, Size(0)), left = @runs.size
+  while left > 0 {
+    half = left.ceil_div(2)
+    for i, position in positions {
+      started[i] += half * Int(@runs[started[i] + half - 1].from < position)
+    }
+
+    left -= half
+  }
+
+  List.filled_by(positions.size, i => @missing_up_to(positions[i], started[i]))
+}
+
+// `started` is how many dropouts start before the position.
+fn Dropouts.missing_up_to(self, position: Size, started: Size) -> Size {
   if started == 0 { return 0 }
 
   last = @runs[started - 1]

@@ -20,7 +20,9 @@ test "every range's count and dropouts match a plain scan" (is_missing: [Bool; 2
     if missing { dropouts.add(at, at + 1) }
   }
 
+  totals = dropouts.missing_before_each(List.filled_by(positions.size + 1, to => Size(to)))
   for to in 0..=positions.size {
+    expect totals[to] == plain.missing(positions[..to])
     for from in 0..=to {
       expect dropouts.count(from, to) == plain.missing(positions[from..to])
       expect dropouts.within(from, to).map(span => (Int(span.from), Int(span.to)))

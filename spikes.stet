@@ -256,8 +256,9 @@ fn Pyramid.wide_view<E>(
 
 // The levels don't know how much is missing, so this completes the columns that came from them.
 fn Pyramid.mark_missing(self, edit columns: [Column]) {
-  for edit column in columns {
-    column.missing = @missing.count(column.from, column.to)
+  totals = @missing.missing_before_each([columns[0].from] + columns.map(column => column.to))
+  for i, edit column in columns {
+    column.missing = totals[i + 1] - totals[i]
     if column.missing == column.to - column.from { column.extent = none }
   }
 }
