@@ -1,6 +1,6 @@
 // Checks the built package at full size, with real vector instructions and threads.
 import random
-import spikes { Column, Extent, Pyramid }
+import spikes { Column, Extent, Pyramid, Span }
 import ../demo/recording
 
 fn main() {
@@ -18,6 +18,8 @@ fn main() {
 
   check_while_growing()
   check_past_32_bits()
+  check_longest_dropout()
+  check_a_million_dropouts()
 }
 
 fn feed(next_size: fn() -> Size) -> Pyramid {
@@ -110,4 +112,80 @@ fn check_past_32_bits() {
   }
 
   if columns[999].to != 4300 * quiet.size + 1 { panic("past 32 bits: the columns end early") }
+}
+
+fn no_reads(from: Size, to: Size) -> List<i16> { panic("the whole view read back {from}..{to}") }
+
+fn check_longest_dropout() {
+  var pyramid = Pyramid.new()
+  pyramid.add([4])
+  pyramid.add_missing(10_000_000_000)
+  pyramid.add([9])
+
+  size = 10_000_000_002
+  if pyramid.size != size or pyramid.dropouts(0, size) != [Span { from: 1, to: 10_000_000_001 }] {
+    panic("the longest dropout is in the wrong place")
+  }
+
+  whole = Column { from: 0, to: size, extent: Extent { low: 4, high: 9 }, missing: 10_000_000_000 }
+  if pyramid.columns(0, size, 1, no_reads) != [whole] {
+    panic("the longest dropout's view is wrong")
+  }
+}
+
+// Each thousand positions has one dropout, which this returns.
+fn dropout_in(thousand: Size) -> Span {
+  from = 1000 * thousand + thousand * 7919 % 300
+  Span { from, to: from + 1 + thousand * 104_729 % 691 }
+}
+
+fn check_a_million_dropouts() {
+  var pyramid = Pyramid.new(), rng = random.new(3)
+  dropouts = List.filled_by(1_000_000, i => dropout_in(i))
+  for dropout in dropouts {
+    pyramid.add(recording.read(pyramid.size, dropout.from))
+    pyramid.add_missing(dropout.to - dropout.from)
+  }
+
+  pyramid.add(recording.read(pyramid.size, recording.size))
+  if pyramid.dropouts(0, recording.size) != dropouts { panic("the million dropouts are wrong") }
+  check_patchy_columns(pyramid, pyramid.columns(0, recording.size, 2000, no_reads))
+  for shift in 3..30 {
+    size = recording.size >> shift
+    from = rng.below(recording.size - size)
+    columns = pyramid.columns(from, from + size, 1 + rng.below(4000), read_between_dropouts)
+    check_patchy_columns(pyramid, columns)
+  }
+}
+
+fn read_between_dropouts(from: Size, to: Size) -> List<i16> {
+  if patchy_scan(from, to).missing > 0 { panic("{from}..{to} has a missing position") }
+  recording.read(from, to)
+}
+
+fn check_patchy_columns(pyramid: Pyramid, columns: [Column]) {
+  for column in columns {
+    if column != patchy_scan(column.from, column.to) { panic("among dropouts: {column} is wrong") }
+    if column.missing != pyramid.count_missing(column.from, column.to) {
+      panic("among dropouts: the count for {column} is wrong")
+    }
+  }
+}
+
+// Like `plain_scan`, but leaves out what `dropout_in` says is missing.
+fn patchy_scan(from: Size, to: Size) -> Column {
+  var low = i16.max_value(), high = i16.min_value(), missing = 0
+  for thousand in from / 1000..to.ceil_div(1000) {
+    (start, dropout) = (max(1000 * thousand, from), dropout_in(thousand))
+    for i, reading in recording.read(start, min(1000 * (thousand + 1), to)) {
+      if dropout.from <= start + i < dropout.to {
+        missing += 1
+      } else {
+        (low, high) = (min(low, reading), max(high, reading))
+      }
+    }
+  }
+
+  extent = if missing == to - from { none } else { some(Extent { low, high }) }
+  Column { from, to, extent, missing }
 }
