@@ -1,6 +1,9 @@
 // Keeps track of which positions are missing. Each question takes a binary search or two.
 
+import ./arrivals
 import ./layout { Span }
+
+part proofs/dropouts
 
 // The positions from..to are missing, and so are `missing_before` earlier ones.
 type Dropout { from: Size, to: Size, missing_before: Size }
@@ -30,6 +33,8 @@ spec fn missing_in_first(runs: [Dropout], count: Int) -> Int {
 }
 
 pub spec fn Dropouts.has(self, position: Int) -> Bool {
+  opaque
+
   any i in 0..@runs.size { @runs[i].from <= position < @runs[i].to }
 }
 
@@ -38,7 +43,23 @@ pub spec fn Dropouts.end(self) -> Int {
   if @runs.size == 0 { 0 } else { @runs[@runs.size - 1].to }
 }
 
-pub fn Dropouts.new() -> Dropouts { Dropouts { runs: [] } }
+// How many of the positions before this one are missing.
+pub spec fn Dropouts.total(self, position: Int) -> Int {
+  opaque
+
+  if position <= 0 { 0 } else { @total(position - 1) + Int(@has(position - 1)) }
+}
+
+// The dropouts have a recording's missing positions, and no others.
+pub spec fn Dropouts.describe(self, positions: [i16?]) -> Bool {
+  @end() <= positions.size and every at in 0..positions.size { @has(at) == (positions[at] is none) }
+}
+
+pub fn Dropouts.new() -> Dropouts {
+  claim result.end() == 0
+
+  Dropouts { runs: [] }
+}
 
 // Adds a dropout after all the others. If it touches the last, they become one.
 pub fn Dropouts.add(edit self, from: Size, to: Size) {
@@ -59,22 +80,38 @@ pub fn Dropouts.add(edit self, from: Size, to: Size) {
 // Returns how many of the positions from..to are missing.
 pub fn Dropouts.count(self, from: Size, to: Size) -> Size {
   require from <= to
+  claim result == @total(to) - @total(from)
 
+  proof @total_rises(from, to)
   @missing_before(to) - @missing_before(from)
 }
 
 pub fn Dropouts.missing_before(self, position: Size) -> Size {
+  claim result == @total(position)
+
   @missing_up_to(position, @started_before(position))
 }
 
 // Like `missing_before`, for many positions. Their searches go in step, so that their waits for
 // memory overlap. That's several times as fast if the dropouts aren't in the cache.
 pub fn Dropouts.missing_before_each(self, positions: [Size]) -> List<Size> {
+  claim result.size == positions.size
+  claim every i in 0..positions.size { result[i] == @total(positions[i]) }
+
   // Each search has passed `started[i]` dropouts, and may pass up to `left` more.
   var started = List.filled(positions.size, Size(0)), left = @runs.size
   while left > 0 {
+    invariant started.size == positions.size
+    invariant every j in 0..positions.size { is_narrowed(@runs, started[j], left, positions[j]) }
+    decreases left
+
     half = left.ceil_div(2)
     for i, position in positions {
+      invariant started.size == positions.size
+      invariant every j in 0..positions.size {
+        is_narrowed(@runs, started[j], if j < i { left - half } else { left }, positions[j])
+      }
+
       started[i] += half * Int(@runs[started[i] + half - 1].from < position)
     }
 
@@ -86,6 +123,10 @@ pub fn Dropouts.missing_before_each(self, positions: [Size]) -> List<Size> {
 
 // `started` is how many dropouts start before the position.
 fn Dropouts.missing_up_to(self, position: Size, started: Size) -> Size {
+  proved require have_started(@runs, started, position)
+  claim result == @total(position)
+
+  proof @total_from_last(position, started)
   if started == 0 { return 0 }
 
   last = @runs[started - 1]
@@ -94,16 +135,30 @@ fn Dropouts.missing_up_to(self, position: Size, started: Size) -> Size {
 
 // Returns the dropouts in from..to, in order and cut to that range.
 pub fn Dropouts.within(self, from: Size, to: Size) -> List<Span> {
-  require from <= to
+  proved require from <= to
+  claim arrivals.lie_apart(result, from, to)
+  claim every at in from..to { @has(at) == arrivals.is_in_any(result, at) }
 
   if from == to { return [] }
 
   ended = @runs.partition_point(run => run.to <= from)
-  @runs[ended..@started_before(to)].map(run => {
+  spans = @runs[ended..@started_before(to)].map(run => {
     Span { from: max(run.from, from), to: min(run.to, to) }
   })
+
+  prove every i in 0..@runs.size {
+    if from < @runs[i].to and @runs[i].from < to {
+      0 <= i - ended < spans.size
+        and spans[i - ended].from == max(@runs[i].from, from)
+        and spans[i - ended].to == min(@runs[i].to, to)
+    }
+  }
+
+  spans
 }
 
 fn Dropouts.started_before(self, position: Size) -> Size {
+  claim have_started(@runs, result, position)
+
   @runs.partition_point(run => run.from < position)
 }

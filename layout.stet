@@ -57,14 +57,30 @@ pub fn Layout.column(self, index: Int) -> Span {
 
 // Returns what each column covers, from the one at `first` to the last that ends by `end`.
 pub fn Layout.columns_up_to(self, first: Size, end: Size) -> List<Span> {
+  require first < @width
+  claim @lays_out(result, first) and every span in result { span.to <= end }
+  claim first + result.size == @width
+    or max(@edge(first + result.size + 1), @edge(first + result.size) + 1) > end
+
   var spans = List<Span>()
   for index in first..@width {
+    invariant first + spans.size == index and @lays_out(spans, first)
+    invariant every made in spans { made.to <= end }
+
     span = @column(index)
     if span.to > end { break }
     spans.push(span)
   }
 
   spans
+}
+
+// The spans are those of the columns from the one at `first` on.
+pub spec fn Layout.lays_out(self, spans: [Span], first: Int) -> Bool {
+  first + spans.size <= @width and every i in 0..spans.size {
+    spans[i].from == @edge(first + i)
+      and spans[i].to == max(@edge(first + i + 1), spans[i].from + 1)
+  }
 }
 
 fn Layout.boundary(self, index: Int) -> Size {

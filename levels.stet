@@ -82,12 +82,23 @@ pub inline fn Levels.add(edit self, chunk: [i16], filled: Size, unfinished: Exte
 // before the dropout, and `unfinished` is their extent.
 pub fn Levels.add_missing(edit self, count: Size, unfinished: Extent) {
   require count > 0
+  claim has_skipped(@lowest(), (old self).lowest(), count, unfinished)
 
   extents.push_pair(edit @levels[0], unfinished)
 
   // Both numbers in the pair for `nothing` are its low.
   @levels[0].grow_by(2 * (count - 1), extents.nothing.low)
   summarize_new_batches(edit @levels)
+}
+
+// `pairs` is `before`, and then a pair for each of the `count` buckets that a dropout fills.
+pub spec fn has_skipped(pairs: [i16], before: [i16], count: Int, unfinished: Extent) -> Bool {
+  done = before.size / 2
+  count > 0
+    and pairs.size == 2 * (done + count)
+    and pairs[..2 * done] == before
+    and pair_of(pairs, done) == unfinished
+    and every i in done + 1..done + count { pair_of(pairs, i) == extents.nothing }
 }
 
 fn append_on_cores(

@@ -1,88 +1,172 @@
 // The package's rules from a caller's side, on functions that make the real calls. This file is
 // only here for its proofs, and the package's users can't import it.
 
+import ./arrivals { arrived }
 import ./layout { Layout }
+import ./scans
 import ./spikes { Column, Pyramid, ViewError }
 import ./views
 
-// A view of a recording that's in memory, and was fed in chunks of any sizes, always succeeds. Its
-// columns cover the range, and each has the least and the greatest of its readings.
-pub fn view(
-  readings: [i16],
-  chunk_sizes: [Size],
-  from: Size,
-  to: Size,
-  width: Int,
-) -> List<Column> {
-  require from < to <= readings.size, width >= 1
+part proofs/proved
+
+// What a caller gives to one call of `add` or of `add_missing`.
+pub type Piece = chunk(List<i16>) | dropout(Count)
+pub type Count = Int where 0 <= it <= 10_000_000_000
+
+// The recording that some pieces make.
+pub spec fn positions_of(pieces: [Piece]) -> [i16?] {
+  last = pieces.last() else return []
+  positions_of(pieces[..pieces.size - 1]) + match last {
+    :chunk(readings) => arrivals.present(readings)
+    :dropout(count) => arrivals.absent(count)
+  }
+}
+
+// A view of a recording that's in memory, and was fed in any pieces, always succeeds. Its columns
+// cover the range, and each has the least and the greatest of its readings that arrived.
+pub fn view(positions: [i16?], pieces: [Piece], from: Size, to: Size, width: Int) -> List<Column> {
+  require from < to <= positions.size, width >= 1
+  proved require positions_of(pieces) == positions
   claim never panics
   claim succeeds and result.size == width and views.covers(result, from, to)
   claim succeeds and views.is_laid_out(result, Layout.new(from, to, width))
-  claim succeeds and every column in result {
-    column.extent?.low == readings[column.from..column.to].min()
-      and column.extent?.high == readings[column.from..column.to].max()
+  claim succeeds and every column in result { matches_a_scan(column, positions) }
+  claim succeeds and every column in result { is_honest(column, positions) }
+
+  columns = feed(pieces).columns(from, to, width, (a, b) => readings_in(positions[a..b]))
+  prove every i in 0..columns.size {
+    matches_a_scan(columns[i], positions) and is_honest(columns[i], positions)
+  } by {
+    exact_column_is_honest(columns[i], positions)
   }
 
-  feed(readings, chunk_sizes).columns(from, to, width, (a, b) => readings[a..b])
+  columns
 }
 
-// Feeds a chunk of each size in turn, and then whatever is left.
-fn feed(readings: [i16], chunk_sizes: [Size]) -> Pyramid {
-  claim result.readings == readings
+fn readings_in(positions: [i16?]) -> List<i16> {
+  claim result == arrived(positions)
 
-  var pyramid = Pyramid.new()
-  for size in chunk_sizes {
-    pyramid.add(readings[pyramid.size..min(pyramid.size + size, readings.size)])
+  var readings = List<i16>()
+  for i, position in positions {
+    invariant readings == arrived(positions[..i])
+
+    if position is some(reading) { readings.push(reading) }
   }
 
-  pyramid.add(readings[pyramid.size..])
+  readings
+}
+
+pub spec fn matches_a_scan(column: Column, positions: [i16?]) -> Bool {
+  if not (column.from <= column.to <= positions.size) { return false }
+  own = positions[column.from..column.to]
+  column.extent?.low == arrived(own).min()
+    and column.extent?.high == arrived(own).max()
+    and column.missing == own.count(position => position is none)
+}
+
+// A column shows only values that were read there, and hides no reading that arrived there.
+pub spec fn is_honest(column: Column, positions: [i16?]) -> Bool {
+  Column { from, to, .. } = column
+  to <= positions.size
+    and if column.extent is some(extent) {
+      (any at in from..to { positions[at] == extent.low })
+        and (any at in from..to { positions[at] == extent.high })
+        and every at in from..to {
+          if positions[at] is some(reading) { extent.low <= reading <= extent.high }
+        }
+    } else {
+      every at in from..to { positions[at] is none }
+    }
+}
+
+fn feed(pieces: [Piece]) -> Pyramid {
+  claim succeeds and result.positions == positions_of(pieces)
+
+  var pyramid = Pyramid.new()
+  for i, piece in pieces {
+    invariant pyramid.positions == positions_of(pieces[..i])
+
+    match piece {
+      :chunk(readings) => pyramid.add(readings)
+      :dropout(count) => pyramid.add_missing(count)
+    }
+  }
+
   pyramid
 }
 
-// How the readings were cut into chunks never changes an answer.
-pub fn chunks_make_no_difference(
-  readings: [i16],
-  one_way: [Size],
-  another: [Size],
+// How the readings and the dropouts were cut into pieces never changes a view.
+pub fn pieces_make_no_difference(
+  positions: [i16?],
+  one_way: [Piece],
+  another: [Piece],
   from: Size,
   to: Size,
   width: Int,
 ) -> Bool {
-  require from < to <= readings.size, width >= 1
+  require from < to <= positions.size, width >= 1
+  proved require positions_of(one_way) == positions, positions_of(another) == positions
   claim succeeds and result
 
   (one, other) =
-    (view(readings, one_way, from, to, width), view(readings, another, from, to, width))
+    (view(positions, one_way, from, to, width), view(positions, another, from, to, width))
   one == other
 }
 
-// A reading that's above or below all the others in a view is the high or the low of some column,
-// and of only those columns that cover it.
+// Nor does it change the size, or what's said of a range's dropouts.
+pub fn pieces_change_no_dropout(one_way: [Piece], another: [Piece], from: Size, to: Size) -> Bool {
+  proved require positions_of(one_way) == positions_of(another),
+    from <= to <= positions_of(one_way).size
+  claim succeeds and result
+
+  (one, other) = (feed(one_way), feed(another))
+  (spans, other_spans) = (one.dropouts(from, to), other.dropouts(from, to))
+  proof dropouts_are_unique(
+    spans,
+    other_spans,
+    one.positions,
+    from,
+    to,
+    max(spans.size, other_spans.size),
+  )
+  one.size == other.size
+    and one.count_missing(from, to) == other.count_missing(from, to)
+    and spans == other_spans
+}
+
+// A reading that's above or below all the others that arrived in a view is the high or the low of
+// some column, and of only those columns that cover it.
 pub fn view_with_spike(
-  readings: [i16],
-  chunk_sizes: [Size],
+  positions: [i16?],
+  pieces: [Piece],
   from: Size,
   to: Size,
   width: Int,
   at: Size,
+  spike: i16,
 ) -> List<Column> {
-  require from <= at < to <= readings.size, width >= 1
+  require from <= at < to <= positions.size, width >= 1, positions[at] == spike
+  proved require positions_of(pieces) == positions
   claim succeeds and any column in result { column.from <= at < column.to }
   claim succeeds
-    and if every other in from..to { other == at or readings[other] < readings[at] } {
+    and if every other in from..to {
+      if other != at and positions[other] is some(reading) { reading < spike }
+    } {
       every column in result {
-        (column.extent?.high == readings[at]) == (column.from <= at < column.to)
+        (column.extent?.high == spike) == (column.from <= at < column.to)
       }
     }
 
   claim succeeds
-    and if every other in from..to { other == at or readings[other] > readings[at] } {
+    and if every other in from..to {
+      if other != at and positions[other] is some(reading) { reading > spike }
+    } {
       every column in result {
-        (column.extent?.low == readings[at]) == (column.from <= at < column.to)
+        (column.extent?.low == spike) == (column.from <= at < column.to)
       }
     }
 
-  view(readings, chunk_sizes, from, to, width)
+  view(positions, pieces, from, to, width)
 }
 
 pub data Unreadable {}

@@ -61,12 +61,6 @@ pub spec fn bucket(readings: [i16], index: Int) -> Extent {
   scanned(readings[index * bucket_size..(index + 1) * bucket_size])
 }
 
-// There's a pair for each full bucket of the readings, which has its extent.
-pub spec fn has_buckets_of(pairs: [i16], readings: [i16]) -> Bool {
-  pairs.size == 2 * (readings.size / bucket_size)
-    and every i in 0..pairs.size / 2 { pair_of(pairs, i) == bucket(readings, i) }
-}
-
 // Each pair of `above` joins the next `count` pairs of `below`, which may have more to come.
 pub spec fn summarizes(above: [i16], below: [i16], count: Int) -> Bool {
   count > 0
@@ -88,15 +82,6 @@ pub proof fn run_is_summarized(above: [i16], below: [i16], count: Int, from: Int
     runs_join(above, 2 * from, 2 * to - 2, 2 * to - 2, 2 * to)
     runs_join(below, 2 * from * count, 2 * (to - 1) * count, 2 * (to - 1) * count, 2 * to * count)
   }
-}
-
-// So does a run of the lowest level's buckets, and their readings.
-pub proof fn run_has_its_readings(pairs: [i16], readings: [i16], from: Int, to: Int) {
-  require has_buckets_of(pairs, readings), 0 <= from <= to <= pairs.size / 2
-  claim joined(pairs[2 * from..2 * to]) == scanned(readings[from * bucket_size..to * bucket_size])
-  decreases to - from
-
-  if from < to { run_has_its_readings(pairs, readings, from, to - 1) }
 }
 
 // A summary of a summary is one too.

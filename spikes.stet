@@ -6,13 +6,16 @@ pub module
 // `must not panic` would also cover each caller's `read`.
 must only panic explicitly
 
+import ./arrivals { all_arrived, arrived, dropouts_starting, extent_in, missing_in }
 import ./dropouts { Dropouts }
 import ./extents { bucket_size }
 import ./layout { Layout }
 import ./levels { Levels }
-import ./scans { scanned }
+import ./scans
 import ./sweeps
-import ./views { are_exact, covers, follows, is_exact, is_laid_out, is_ragged_end, reads_back }
+import ./views {
+  are_exact, are_unmarked, covers, follows, is_exact, is_laid_out, is_ragged_end, reads_back,
+}
 
 part proofs/spikes
 
@@ -75,46 +78,70 @@ pub type Pyramid {
   // The extent of the newest readings, which don't yet fill a bucket.
   unfinished: Extent,
   missing: Dropouts,
-  // Every reading that has been added. Only claims can see it, and it takes no memory.
-  pub readonly readings: ProofOnly<List<i16>>,
+  // Each position's reading, or none if it's missing. Only claims can see it, and it takes no
+  // memory.
+  pub readonly positions: ProofOnly<List<i16?>>,
 }
-  claim @size == @readings.size
-  claim scans.has_buckets_of(@levels.lowest(), @readings)
-  claim @unfinished == scanned(@readings[@size - @size % bucket_size..])
+  claim @size == @positions.size
+  claim arrivals.has_buckets_of(@levels.lowest(), @unfinished, @positions)
+  claim @missing.describe(@positions)
 
 pub fn Pyramid.new() -> Pyramid {
-  claim result.readings.size == 0
+  claim result.positions.size == 0
 
   Pyramid {
     size: 0,
     levels: Levels.new(),
     unfinished: extents.nothing,
     missing: Dropouts.new(),
-    readings: proof_only([]),
+    positions: proof_only([]),
   }
 }
 
 // Adds the recording's next readings. A chunk can have any size, and isn't needed after the call.
 pub fn Pyramid.add(edit self, chunk: [i16]) {
-  claim @readings == old @readings + chunk
+  claim @positions == old @positions + arrivals.present(chunk)
   claim never panics
   claim terminates
 
+  spec before = self
+  proof @missing.none_past_the_end()
+  proof arrivals.all_are_missing(@positions, @size, @size)
   filled = @size % bucket_size
-  @readings = proof_only(@readings + chunk)
+  @positions = proof_only(@positions + arrivals.present(chunk))
   @size += chunk.size
   if filled + chunk.size < bucket_size {
     @unfinished = @unfinished.join(extents.of_readings(chunk))
   } else {
     @unfinished = @levels.add(chunk, filled, @unfinished)
   }
+
+  proof arrivals.buckets_after_chunk(
+    @levels.lowest(),
+    @unfinished,
+    before.levels.lowest(),
+    before.unfinished,
+    before.positions,
+    chunk,
+  )
 }
 
 // Says that the recording's next `count` readings are missing.
 pub fn Pyramid.add_missing(edit self, count: Int) fails BadCount {
+  claim if 0 <= count <= 10_000_000_000 {
+    succeeds and @positions == old @positions + arrivals.absent(count)
+  } else {
+    fails BadCount { count } and identical(self, old self)
+  }
+
+  claim never panics
+  claim terminates
+
   if not (0 <= count <= max_missing) { fail BadCount { count } }
   if count == 0 { return }
 
+  spec before = self
+  proof @missing.none_past_the_end()
   buckets = (@size % bucket_size + count) / bucket_size
   if buckets > 0 {
     @levels.add_missing(buckets, @unfinished)
@@ -122,17 +149,49 @@ pub fn Pyramid.add_missing(edit self, count: Int) fails BadCount {
   }
 
   @missing.add(@size, @size + count)
+  @positions = proof_only(@positions + arrivals.absent(count))
   @size += count
+  proof arrivals.buckets_after_dropout(
+    @levels.lowest(),
+    @unfinished,
+    before.levels.lowest(),
+    before.unfinished,
+    before.positions,
+    count,
+  )
 }
 
 // Returns how many of the positions from..to are missing.
 pub fn Pyramid.count_missing(self, from: Int, to: Int) -> Size fails ViewError {
+  spec size = @size
+
+  claim if 0 <= from <= to <= @size {
+    succeeds and result == @positions[from..to].count(position => position is none)
+  } else {
+    fails ViewError.bad_range(from, to, size)
+  }
+
+  claim never panics
+  claim terminates
+
   @check_range(from, to)
+  proof @missing.total_is_exact(@positions, from, to)
   @missing.count(from, to)
 }
 
 // Returns the dropouts in from..to, in order and cut to that range. No two of them touch.
 pub fn Pyramid.dropouts(self, from: Int, to: Int) -> List<Span> fails ViewError {
+  spec size = @size
+
+  claim if 0 <= from <= to <= @size {
+    succeeds and arrivals.are_dropouts_of(result, @positions, from, to)
+  } else {
+    fails ViewError.bad_range(from, to, size)
+  }
+
+  claim never panics
+  claim terminates
+
   @check_range(from, to)
   @missing.within(from, to)
 }
@@ -176,12 +235,15 @@ pub fn Pyramid.columns<E>(
   claim if succeeds and from < to { covers(result, from, to) }
   claim if succeeds and from < to { is_laid_out(result, Layout.new(from, to, width)) }
 
-  // Each has the low and high that a plain scan of its readings would find. The first claim covers
+  // Each has the low, high and missing count that a plain scan would find. The first claim covers
   // any `read`, such as one from a file. The second is what a caller's own proof can use.
-  claim if succeeds and reads_were_true(@readings) { are_exact(result, @readings) }
-  claim if 0 <= from <= to <= @size and width >= 1 and reads_back(read, @readings) {
-    succeeds and are_exact(result, @readings)
+  claim if succeeds and reads_were_true(@positions) { are_exact(result, @positions) }
+  claim if 0 <= from <= to <= @size and width >= 1 and reads_back(read, @positions) {
+    succeeds and are_exact(result, @positions)
   }
+
+  // A missing position is never read back.
+  claim before read_exactly(a, b, _) { all_arrived(@positions, a, b) }
 
   // A close view reads its range back in large pieces. A wide one reads only its ragged ends.
   claim before read_exactly(a, b, _) { from <= a < b <= to and b - a <= 65_536 }
@@ -189,10 +251,17 @@ pub fn Pyramid.columns<E>(
     to - from < 1024 * width or is_ragged_end(a, b, from, to, size)
   }
 
+  // Each dropout adds at most one read.
   claim read_exactly.calls.size
-    <= if to - from < 1024 * width { 1 + max(to - from, 0) / 64_512 } else { 2 }
+    <= if 0 <= from <= to <= size {
+      dropouts_starting(@positions, from, to)
+        + if to - from < 1024 * width { 1 + (to - from) / 64_512 } else { 2 }
+    } else {
+      0
+    }
 
   @check_range(from, to)
+  proof arrivals.dropouts_add_up(@positions, from, to)
   if width < 1 { fail ViewError.bad_width(width) }
   if from == to { return [] }
 
@@ -213,26 +282,37 @@ fn Pyramid.wide_view<E>(
   require layout.grid > 1
   proved require layout.to <= @size
   claim if succeeds { read_exactly never failed } else { read_exactly failed _ }
-  claim if reads_back(read, @readings) { succeeds and are_exact(result, @readings) }
-  claim read_exactly.calls.size <= 2
+  claim if reads_back(read, @positions) { succeeds and are_exact(result, @positions) }
+  claim read_exactly.calls.size <= 2 + dropouts_starting(@positions, layout.from, layout.to)
+  claim before read_exactly(a, b, _) { all_arrived(@positions, a, b) }
   claim before read_exactly(a, b, _) {
     layout.from <= a < b <= layout.to and is_ragged_end(a, b, layout.from, layout.to, @size)
   }
 
   claim if succeeds { is_laid_out(result, layout) }
 
-  claim if succeeds and reads_were_true(@readings) { are_exact(result, @readings) }
+  claim if succeeds and reads_were_true(@positions) { are_exact(result, @positions) }
 
   var columns = List<Column>()
   columns.reserve_exact(layout.width)
   while columns.size < layout.width {
     invariant follows(layout, columns, []) and read_exactly never failed
-    invariant if reads_were_true(@readings) { are_exact(columns, @readings) }
-    invariant if reads_back(read, @readings) { are_exact(columns, @readings) }
-    invariant read_exactly.calls.size <= Int(columns.size > 0) + Int(columns.size == layout.width)
+    invariant if reads_were_true(@positions) { are_unmarked(columns, @positions) }
+    invariant if reads_back(read, @positions) { are_unmarked(columns, @positions) }
+
+    // Only the first column and the last read anything.
+    invariant read_exactly.calls.size
+      <= if columns.size == 0 {
+        0
+      } else if columns.size < layout.width {
+        1 + dropouts_starting(@positions, layout.from, layout.edge(1))
+      } else {
+        2 + dropouts_starting(@positions, layout.from, layout.to)
+      }
 
     proof {
       layout.edges_rise(columns.size)
+      @dropouts_around_column(layout, columns.size)
       layout.inner_edges_split_no_bucket(columns.size)
       layout.inner_edges_split_no_bucket(columns.size + 1)
     }
@@ -244,22 +324,44 @@ fn Pyramid.wide_view<E>(
         and layout.width > 1
         and @levels.with_bucket_size(layout.grid) is some(level) {
       sweeps.over_buckets(level, layout, edit columns)
-      prove every i in 1..columns.size { is_exact(columns[i], @readings) } by {
-        @swept_column_is_exact(columns[i], level, layout.grid)
+      prove every i in 1..columns.size { views.is_unmarked(columns[i], @positions) } by {
+        @swept_column_has_its_extent(columns[i], level, layout.grid)
       }
     }
   }
 
-  if @missing.count(layout.from, layout.to) > 0 { @mark_missing(edit columns) }
+  @mark_missing(layout, edit columns)
   columns
 }
 
 // The levels don't know how much is missing, so this completes the columns that came from them.
-fn Pyramid.mark_missing(self, edit columns: [Column]) {
-  totals = @missing.missing_before_each([columns[0].from] + columns.map(column => column.to))
+fn Pyramid.mark_missing(self, layout: Layout, edit columns: [Column]) {
+  proved require layout.grid > 1, is_laid_out(columns, layout), layout.to <= @size
+  claim is_laid_out(columns, layout)
+  claim if are_unmarked(old columns, @positions) { are_exact(columns, @positions) }
+
+  proof layout_covers_its_range(layout, columns)
+  proof @columns_share_the_missing(layout, columns)
+  if @missing.count(layout.from, layout.to) == 0 { return }
+
+  totals = @missing.missing_before_each([layout.from] + columns.map(column => column.to))
+  prove every j in 0..columns.size {
+    totals[j] == @missing.total(columns[j].from) and totals[j + 1] == @missing.total(columns[j].to)
+  }
+
   for i, edit column in columns {
+    invariant every j in 0..columns.size {
+      if j < i { @is_marked(columns[j], (old columns)[j]) } else { columns[j] == (old columns)[j] }
+    }
+
     column.missing = totals[i + 1] - totals[i]
     if column.missing == column.to - column.from { column.extent = none }
+  }
+
+  prove every j in 0..columns.size {
+    if views.is_unmarked((old columns)[j], @positions) { is_exact(columns[j], @positions) }
+  } by {
+    @marked_column_is_exact(columns[j], (old columns)[j])
   }
 }
 
@@ -267,23 +369,50 @@ fn Pyramid.mark_missing(self, edit columns: [Column]) {
 // a bucket, so only its first and last columns read anything back.
 fn Pyramid.extent<E>(self, span: Span, read: fn(Size, Size) -> List<i16> fails E) -> Extent
     fails ViewError | E {
+  spec ragged_ends = Int(span.from % bucket_size != 0) + Int(span.to % bucket_size != 0)
+
   proved require span.from + bucket_size <= span.to <= @size
   claim if succeeds { read_exactly never failed } else { read_exactly failed _ }
-  claim if reads_back(read, @readings) {
-    succeeds and result == scanned(@readings[span.from..span.to])
+  claim if reads_back(read, @positions) {
+    succeeds and result == extent_in(@positions, span.from, span.to)
   }
 
   claim read_exactly.calls.size
-    <= Int(span.from % bucket_size != 0) + Int(span.to % bucket_size != 0)
-  claim if succeeds and reads_were_true(@readings) {
-    result == scanned(@readings[span.from..span.to])
+    <= if ragged_ends == 0 {
+      0
+    } else {
+      ragged_ends + dropouts_starting(@positions, span.from, span.to)
+    }
+
+  claim before read_exactly(a, b, _) {
+    span.from <= a < b <= span.to
+      and all_arrived(@positions, a, b)
+      and (b <= span.from.round_up(bucket_size)
+        or (a >= span.to.round_down(bucket_size) and span.to < @size))
+  }
+
+  claim if succeeds and reads_were_true(@positions) {
+    result == extent_in(@positions, span.from, span.to)
   }
 
   (from, to) = (span.from.round_up(bucket_size), span.to.round_down(bucket_size))
   proof {
-    scans.run_has_its_readings(@levels.lowest(), @readings, from / bucket_size, to / bucket_size)
-    scans.scans_join(@readings, span.from, from, from, to)
-    scans.scans_join(@readings, span.from, to, to, span.to)
+    arrivals.run_has_its_readings(
+      @levels.lowest(),
+      @unfinished,
+      @positions,
+      from / bucket_size,
+      to / bucket_size,
+    )
+    arrivals.extents_join(@positions, span.from, from, to)
+    arrivals.extents_join(@positions, span.from, to, span.to)
+    unfold extent_in(@positions, span.from, from)
+    unfold extent_in(@positions, to, span.to)
+    arrivals.all_are_missing(@positions, from, from)
+    arrivals.all_are_missing(@positions, to, to)
+    arrivals.dropouts_add_up(@positions, span.from, from)
+    arrivals.dropouts_add_up(@positions, from, to)
+    arrivals.dropouts_add_up(@positions, to, span.to)
   }
 
   var extent = @levels.extent(from / bucket_size, to / bucket_size)
@@ -305,68 +434,169 @@ fn Pyramid.close_view<E>(
   layout: Layout,
   read: fn(Size, Size) -> List<i16> fails E,
 ) -> List<Column> fails ViewError | E {
+  spec most_reads = 1
+    + (layout.to - layout.from) / (max_read - 1024)
+    + dropouts_starting(@positions, layout.from, layout.to)
+
   require layout.grid == 1
   proved require layout.to <= @size
   claim terminates
   claim if succeeds { read_exactly never failed } else { read_exactly failed _ }
-  claim if reads_back(read, @readings) { succeeds and are_exact(result, @readings) }
-  claim read_exactly.calls.size <= 1 + (layout.to - layout.from) / (max_read - 1024)
+  claim if reads_back(read, @positions) { succeeds and are_exact(result, @positions) }
+  claim read_exactly.calls.size <= most_reads
+  claim before read_exactly(a, b, _) {
+    layout.from <= a < b <= layout.to and b - a <= max_read and all_arrived(@positions, a, b)
+  }
+
   claim if succeeds { is_laid_out(result, layout) }
 
-  claim if succeeds and reads_were_true(@readings) { are_exact(result, @readings) }
+  claim if succeeds and reads_were_true(@positions) { are_exact(result, @positions) }
 
+  proof arrivals.dropouts_add_up(@positions, layout.from, layout.to)
   var columns = List<Column>()
   while columns.size < layout.width {
     // The columns so far are right.
     invariant follows(layout, columns, []) and read_exactly never failed
-    invariant if reads_were_true(@readings) { are_exact(columns, @readings) }
-    invariant if reads_back(read, @readings) { are_exact(columns, @readings) }
+    invariant if reads_were_true(@positions) { are_exact(columns, @positions) }
+    invariant if reads_back(read, @positions) { are_exact(columns, @positions) }
 
     // A column has at most 1,024 readings, so each piece but the last is nearly all used.
-    invariant read_exactly.calls.size <= 1 + (layout.to - layout.from) / (max_read - 1024)
+    invariant read_exactly.calls.size <= most_reads
     invariant columns.size == layout.width
-      or read_exactly.calls.size * (max_read - 1024) <= layout.edge(columns.size) - layout.from
+      or (
+        read_exactly.calls.size
+          - dropouts_starting(@positions, layout.from, layout.edge(columns.size))
+      ) * (max_read - 1024) <= layout.edge(columns.size) - layout.from
     decreases layout.width - columns.size
 
-    made = columns.size
-    proof layout.even_boundaries_step(made)
-    from = layout.column(made).from
-    to = min(from + max_read, layout.to)
-    if @missing.count(from, to) == 0 {
-      piece = read_exactly(from, to, read)
-      columns.reserve_exact(layout.width - made)
-      sweeps.over_readings(piece, from, layout, edit columns)
-    } else {
-      columns.append(@scan_around_dropouts(layout.columns_up_to(made, to), read))
-    }
-
+    proof layout.even_boundaries_step(columns.size)
+    @scan_piece(layout, read, edit columns)
     proof if columns.size < layout.width { layout.even_boundaries_step(columns.size) }
   }
 
   columns
 }
 
-// Makes the columns of a piece that has dropouts. It reads no further than its last column, since a
-// dropout that two pieces shared would split a read in each.
-fn Pyramid.scan_around_dropouts<E>(
+// Adds the next columns, for as long as they lie within `max_read` positions.
+fn Pyramid.scan_piece<E>(
   self,
-  spans: [Span],
+  layout: Layout,
   read: fn(Size, Size) -> List<i16> fails E,
-) -> List<Column> fails ViewError | E {
-  origin = spans[0].from
-  readings = @read_arrived(origin, spans[spans.size - 1].to, read)
-  spans.map(span => @scan_column(span, readings, origin))
+  edit columns: List<Column>,
+) fails ViewError | E {
+  spec start = layout.edge(old columns.size)
+
+  require layout.grid == 1, columns.size < layout.width
+  proved require layout.to <= @size, follows(layout, columns, [])
+  claim if succeeds { read_exactly never failed } else { read_exactly failed _ }
+  claim if succeeds {
+    follows(layout, columns, []) and columns.size > old columns.size
+  }
+
+  claim if succeeds and columns.size < layout.width {
+    layout.edge(columns.size) - start >= max_read - 1024
+      and read_exactly.calls.size
+        <= 1 + dropouts_starting(@positions, start, layout.edge(columns.size))
+  }
+
+  claim read_exactly.calls.size <= 1 + dropouts_starting(@positions, start, layout.to)
+  claim before read_exactly(a, b, _) {
+    layout.from <= a < b <= layout.to and b - a <= max_read and all_arrived(@positions, a, b)
+  }
+
+  claim if reads_back(read, @positions) {
+    succeeds and if are_exact(old columns, @positions) { are_exact(columns, @positions) }
+  }
+
+  claim if succeeds and reads_were_true(@positions) and are_exact(old columns, @positions) {
+    are_exact(columns, @positions)
+  }
+
+  made = columns.size
+  proof layout.even_boundaries_step(made)
+  from = layout.column(made).from
+  to = min(from + max_read, layout.to)
+  proof arrivals.dropouts_add_up(@positions, from, layout.to)
+  if @count_arrived(from, to) == to - from {
+    proof arrivals.none_is_missing(@positions, from, to)
+    piece = read_exactly(from, to, read)
+    columns.reserve_exact(layout.width - made)
+    sweeps.over_readings(piece, from, layout, edit columns)
+    prove every i in made..columns.size {
+      if piece == arrived(@positions[from..to]) { is_exact(columns[i], @positions) }
+    } by {
+      swept_piece_is_exact(columns[i], piece, from, @positions)
+    }
+
+    proof if columns.size < layout.width {
+      layout.edges_are_in_order(made, columns.size)
+      arrivals.dropouts_add_up(@positions, from, layout.edge(columns.size))
+    }
+  } else {
+    // This reads no further than its last column, since a dropout that two pieces shared would
+    // split a read in each.
+    spans = layout.columns_up_to(made, to)
+    proof layout.spans_are_in_order(spans, made, to)
+    end = end_of(spans)
+    proof arrivals.dropouts_add_up(@positions, end, layout.to)
+    readings = @read_arrived(from, end, read)
+    columns.append(@scan_columns(spans, readings, Span { from, to: end }))
+  }
+
+  proof if columns.size < layout.width { layout.even_boundaries_step(columns.size) }
 }
 
-// `readings` are those that arrived, from the position `origin` on.
-fn Pyramid.scan_column(self, span: Span, readings: [i16], origin: Size) -> Column {
-  Span { from, to } = span
-  own = readings[@count_arrived(origin, from)..@count_arrived(origin, to)]
-  extent = if own.is_empty() { none } else { some(extents.of_readings(own)) }
-  Column { from, to, extent, missing: to - from - own.size }
+fn end_of(spans: [Span]) -> Size {
+  proved require spans.size > 0
+
+  spans[spans.size - 1].to
+}
+
+// Makes a column for each span, from the readings that arrived in a piece that has them all.
+fn Pyramid.scan_columns(self, spans: [Span], readings: [i16], piece: Span) -> List<Column> {
+  proved require piece.from <= piece.to <= @size
+  proved require every span in spans { piece.from <= span.from <= span.to <= piece.to }
+  proved require readings.size == arrived(@positions[piece.from..piece.to]).size
+  claim result.size == spans.size
+  claim every i in 0..spans.size {
+    result[i].from == spans[i].from and result[i].to == spans[i].to
+  }
+
+  claim if readings == arrived(@positions[piece.from..piece.to]) { are_exact(result, @positions) }
+
+  var columns = List<Column>()
+  for index, span in spans {
+    invariant columns.size == index
+    invariant every i in 0..index {
+      columns[i].from == spans[i].from and columns[i].to == spans[i].to
+    }
+
+    invariant if readings == arrived(@positions[piece.from..piece.to]) {
+      are_exact(columns, @positions)
+    }
+
+    Span { from, to } = span
+    proof arrivals.readings_within(@positions, piece.from, from, to, piece.to)
+    own = readings[@count_arrived(piece.from, from)..@count_arrived(piece.from, to)]
+    extent = if own.is_empty() { none } else { some(extents.of_readings(own)) }
+    column = Column { from, to, extent, missing: to - from - own.size }
+    prove if readings == arrived(@positions[piece.from..piece.to]) {
+      is_exact(column, @positions)
+    } by {
+      unfold is_exact(column, @positions)
+    }
+
+    columns.push(column)
+  }
+
+  columns
 }
 
 fn Pyramid.count_arrived(self, from: Size, to: Size) -> Size {
+  proved require from <= to <= @size
+  claim result == arrived(@positions[from..to]).size
+
+  proof @missing.total_is_exact(@positions, from, to)
   to - from - @missing.count(from, to)
 }
 
@@ -377,12 +607,36 @@ fn Pyramid.read_arrived<E>(
   to: Size,
   read: fn(Size, Size) -> List<i16> fails E,
 ) -> List<i16> fails ViewError | E {
+  proved require from <= to <= @size
+  claim if succeeds { read_exactly never failed } else { read_exactly failed _ }
+  claim before read_exactly(a, b, _) { from <= a < b <= to and all_arrived(@positions, a, b) }
+  claim read_exactly.calls.size <= 1 + dropouts_starting(@positions, from, to)
+  claim if succeeds { result.size == arrived(@positions[from..to]).size }
+  claim if succeeds and reads_were_true(@positions) { result == arrived(@positions[from..to]) }
+  claim if reads_back(read, @positions) { succeeds and result == arrived(@positions[from..to]) }
+
+  spans = @missing.within(from, to)
+  prove arrivals.are_dropouts_of(spans, @positions, from, to)
   var readings = List<i16>(), at = from
-  for dropout in @missing.within(from, to) {
+  for i, dropout in spans {
+    invariant at == arrivals.run_start(spans, from, i) and from <= at <= to
+    invariant read_exactly never failed
+    invariant read_exactly.calls.size <= dropouts_starting(@positions, from, at)
+    invariant readings.size == arrived(@positions[from..at]).size
+    invariant if reads_were_true(@positions) { readings == arrived(@positions[from..at]) }
+    invariant if reads_back(read, @positions) { readings == arrived(@positions[from..at]) }
+
+    proof {
+      arrivals.run_arrived(spans, @positions, from, to, i)
+      arrivals.dropout_is_skipped(spans, @positions, from, to, i)
+      arrivals.dropouts_add_up(@positions, dropout.to, to)
+    }
+
     if at < dropout.from { readings.append(read_exactly(at, dropout.from, read)) }
     at = dropout.to
   }
 
+  proof arrivals.run_arrived(spans, @positions, from, to, spans.size)
   if at < to { readings.append(read_exactly(at, to, read)) }
   readings
 }
@@ -407,8 +661,8 @@ fn read_exactly<E>(from: Size, to: Size, read: fn(Size, Size) -> List<i16> fails
 }
 
 // Each call of `read` so far has returned the readings that it was asked for.
-spec fn reads_were_true(readings: [i16]) -> Bool {
+spec fn reads_were_true(positions: [i16?]) -> Bool {
   every read_exactly(from, to, _) returned got {
-    from <= to <= readings.size and got == readings[from..to]
+    from <= to <= positions.size and got == arrived(positions[from..to])
   }
 }

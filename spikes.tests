@@ -22,7 +22,7 @@ fn pyramid_of_chunks(readings: [i16], sizes: [u16]) -> Pyramid {
 
 // All that a pyramid stores. It has no `==`, since one of its fields is only for proofs.
 fn Pyramid.stored(self) -> (Size, Levels, Extent, Dropouts) {
-  Pyramid { size, levels, unfinished, missing, readings: _ } = self
+  Pyramid { size, levels, unfinished, missing, positions: _ } = self
   (size, levels, unfinished, missing)
 }
 

@@ -220,7 +220,7 @@ pub spec fn has_swept(
 }
 
 // The column lies within the piece, and has the low and high of its readings.
-spec fn shows_readings(column: Column, piece: [i16], origin: Int) -> Bool {
+pub spec fn shows_readings(column: Column, piece: [i16], origin: Int) -> Bool {
   (from, to) = (column.from - origin, column.to - origin)
   0 <= from <= to <= piece.size and shows(column, scanned(piece[from..to]))
 }

@@ -1,5 +1,6 @@
 // What makes a view right, in the terms that the claims about one use. None of this is built.
 
+import ./arrivals { all_arrived, arrived, extent_in }
 import ./extents { Extent }
 import ./layout { Layout }
 import ./scans { scanned }
@@ -21,14 +22,28 @@ pub spec fn covers(columns: [Column], from: Int, to: Int) -> Bool {
     }
 }
 
-// Each column has the low and high that a plain scan of its readings would find.
-pub spec fn are_exact(columns: [Column], readings: [i16]) -> Bool {
-  every i in 0..columns.size { is_exact(columns[i], readings) }
+// Each column has the low, high and missing count that a plain scan of its positions would find.
+pub spec fn are_exact(columns: [Column], positions: [i16?]) -> Bool {
+  every i in 0..columns.size { is_exact(columns[i], positions) }
 }
 
-pub spec fn is_exact(column: Column, readings: [i16]) -> Bool {
-  column.from <= column.to <= readings.size
-    and shows(column, scanned(readings[column.from..column.to]))
+pub spec fn is_exact(column: Column, positions: [i16?]) -> Bool {
+  opaque
+
+  if not (column.from <= column.to <= positions.size) { return false }
+  readings = arrived(positions[column.from..column.to])
+  column.missing == column.to - column.from - readings.size
+    and if readings.size == 0 { column.extent is none } else { column.extent == scanned(readings) }
+}
+
+// Each column has the extent of what arrived there, but what's missing has yet to be marked.
+pub spec fn are_unmarked(columns: [Column], positions: [i16?]) -> Bool {
+  every i in 0..columns.size { is_unmarked(columns[i], positions) }
+}
+
+pub spec fn is_unmarked(column: Column, positions: [i16?]) -> Bool {
+  column.from < column.to <= positions.size
+    and shows(column, extent_in(positions, column.from, column.to))
 }
 
 // The column has this extent, and says that nothing is missing.
@@ -51,16 +66,19 @@ pub spec fn follows(layout: Layout, columns: [Column], before: [Column]) -> Bool
     }
 }
 
-// `read` would return any readings that it was asked for. This only covers one that has no effects.
-pub spec fn reads_back<E>(read: fn(Size, Size) -> List<i16> fails E, readings: [i16]) -> Bool {
+// `read` would return any run of readings that arrived. This only covers one that has no effects.
+pub spec fn reads_back<E>(read: fn(Size, Size) -> List<i16> fails E, positions: [i16?]) -> Bool {
   every from: Size {
     every to: Size {
-      if from <= to <= readings.size { read(from, to) returns got and got == readings[from..to] }
+      if all_arrived(positions, from, to) {
+        read(from, to) returns got and got == arrived(positions[from..to])
+      }
     }
   }
 }
 
-// The readings a..b are part of a bucket at one end of from..to, which isn't the recording's end.
+// The positions a..b are among the first or the last 255 of from..to, at an end which isn't the
+// recording's.
 pub spec fn is_ragged_end(a: Int, b: Int, from: Int, to: Int, size: Int) -> Bool {
-  b - a < 256 and ((a == from and from > 0) or (b == to and to < size))
+  (b - from < 256 and from > 0) or (to - a < 256 and to < size)
 }

@@ -114,7 +114,9 @@ fn check_past_32_bits() {
   if columns[999].to != 4300 * quiet.size + 1 { panic("past 32 bits: the columns end early") }
 }
 
-fn no_reads(from: Size, to: Size) -> List<i16> { panic("the whole view read back {from}..{to}") }
+data UnwantedRead { from: Size, to: Size }
+
+fn no_reads(from: Size, to: Size) -> List<i16> { fail UnwantedRead { from, to } }
 
 fn check_longest_dropout() {
   var pyramid = Pyramid.new()

@@ -34,6 +34,41 @@ pub proof fn Layout.edges_rise(self, index: Int) {
   even_columns_are_wide_enough(self, index)
 }
 
+pub proof fn Layout.edges_are_in_order(self, first: Int, last: Int) {
+  require 0 <= first <= last <= @width
+  claim @from <= @edge(first) <= @edge(last) <= @to
+  decreases last
+
+  if last > 0 {
+    @edges_are_in_order(min(first, last - 1), last - 1)
+    @even_boundaries_step(last - 1)
+    if @step() > 0 { @edges_rise(last - 1) }
+  }
+}
+
+// The spans that `columns_up_to` finds lie between the first's start and the last's end, and the
+// next column starts there.
+pub proof fn Layout.spans_are_in_order(self, spans: [Span], first: Int, end: Int) {
+  next = first + spans.size
+
+  require first >= 0, spans.size > 0, @lays_out(spans, first), @grid == 1
+  require spans[spans.size - 1].to <= end,
+    next == @width or max(@edge(next + 1), @edge(next) + 1) > end
+
+  claim every i in 0..spans.size {
+    @edge(first) <= spans[i].from < spans[i].to <= spans[spans.size - 1].to
+  } by {
+    @edges_are_in_order(first, first + i)
+    @edges_are_in_order(first + i, next - 1)
+    @edges_are_in_order(first + i + 1, next)
+  }
+
+  claim if next < @width { @edge(next) == spans[spans.size - 1].to } by {
+    @even_boundaries_step(next - 1)
+    @even_boundaries_step(next)
+  }
+}
+
 pub proof fn Layout.inner_edges_split_no_bucket(self, index: Int) {
   claim if @grid > 1 and 0 < index < @width { @edge(index) % extents.bucket_size == 0 }
 }

@@ -23,12 +23,81 @@ proof fn layout_covers_its_range(layout: Layout, columns: [Column]) {
 }
 
 // A column that was swept from a level has the extent of its readings.
-proof fn Pyramid.swept_column_is_exact(self, column: Column, level: [i16], grid: Int) {
+proof fn Pyramid.swept_column_has_its_extent(self, column: Column, level: [i16], grid: Int) {
   require grid % bucket_size == 0, scans.summarizes(level, @levels.lowest(), grid / bucket_size)
-  require sweeps.shows_buckets(column, level, grid)
-  claim is_exact(column, @readings)
+  require sweeps.shows_buckets(column, level, grid), column.from < column.to
+  claim views.is_unmarked(column, @positions)
 
   (first, end, count) = (column.from / grid, column.to / grid, grid / bucket_size)
   scans.run_is_summarized(level, @levels.lowest(), count, first, end)
-  scans.run_has_its_readings(@levels.lowest(), @readings, first * count, end * count)
+  arrivals.run_has_its_readings(
+    @levels.lowest(),
+    @unfinished,
+    @positions,
+    first * count,
+    end * count,
+  )
+}
+
+// One that was swept from a piece with nothing missing is exact.
+proof fn swept_piece_is_exact(column: Column, piece: [i16], origin: Int, positions: [i16?]) {
+  require 0 <= origin, origin + piece.size <= positions.size
+  require sweeps.shows_readings(column, piece, origin), column.from < column.to
+  claim if piece == arrived(positions[origin..origin + piece.size]) { is_exact(column, positions) }
+
+  arrivals.readings_within(positions, origin, column.from, column.to, origin + piece.size)
+  unfold is_exact(column, positions)
+}
+
+proof fn Pyramid.dropouts_around_column(self, layout: Layout, index: Int) {
+  require layout.to <= @size, 0 <= index < layout.width
+  claim index == 0 or dropouts_starting(@positions, layout.edge(1), layout.edge(index)) >= 0
+  claim dropouts_starting(@positions, layout.from, layout.edge(index)) >= 0
+  claim dropouts_starting(@positions, layout.edge(index), layout.edge(index + 1)) >= 0
+  claim dropouts_starting(@positions, layout.edge(index + 1), layout.to) >= 0
+
+  layout.edges_are_in_order(index, index + 1)
+  arrivals.dropouts_add_up(@positions, layout.from, layout.edge(index))
+  arrivals.dropouts_add_up(@positions, layout.edge(index), layout.edge(index + 1))
+  arrivals.dropouts_add_up(@positions, layout.edge(index + 1), layout.to)
+  if index > 0 {
+    layout.edges_are_in_order(1, index)
+    arrivals.dropouts_add_up(@positions, layout.edge(1), layout.edge(index))
+  }
+}
+
+// What `mark_missing` does to a column.
+spec fn Pyramid.is_marked(self, column: Column, before: Column) -> Bool {
+  column.from == before.from
+    and column.to == before.to
+    and column.missing == @missing.total(column.to) - @missing.total(column.from)
+    and column.extent
+      == if column.missing == column.to - column.from { none } else { before.extent }
+}
+
+proof fn Pyramid.marked_column_is_exact(self, column: Column, before: Column) {
+  require @is_marked(column, before)
+  claim if views.is_unmarked(before, @positions) { is_exact(column, @positions) } by {
+    @missing.total_is_exact(@positions, column.from, column.to)
+    unfold is_exact(column, @positions)
+    unfold extent_in(@positions, column.from, column.to)
+  }
+}
+
+// No column has more missing than its view has. So if that's none, there's nothing to mark.
+proof fn Pyramid.columns_share_the_missing(self, layout: Layout, columns: [Column]) {
+  require is_laid_out(columns, layout), layout.to <= @size
+  claim every i in 0..columns.size {
+    @missing.total(columns[i].from) <= @missing.total(columns[i].to)
+      and if @missing.total(layout.from) == @missing.total(layout.to)
+          and views.is_unmarked(columns[i], @positions) {
+            is_exact(columns[i], @positions)
+          }
+  } by {
+    layout_covers_its_range(layout, columns)
+    @missing.total_rises(layout.from, columns[i].from)
+    @missing.total_rises(columns[i].from, columns[i].to)
+    @missing.total_rises(columns[i].to, layout.to)
+    if @is_marked(columns[i], columns[i]) { @marked_column_is_exact(columns[i], columns[i]) }
+  }
 }

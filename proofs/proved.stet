@@ -1,0 +1,66 @@
+part of proved
+
+proof fn arrived_has_each_reading(positions: [i16?]) {
+  claim every at in 0..positions.size {
+    if positions[at] is some(reading) { arrived(positions).has(reading) }
+  }
+
+  claim every reading in arrived(positions) { positions.has(some(reading)) }
+
+  unfold arrived(positions)
+}
+
+proof fn exact_column_is_honest(column: Column, positions: [i16?]) {
+  require views.is_exact(column, positions), positions.size <= 1 << 48
+  claim matches_a_scan(column, positions) and is_honest(column, positions)
+
+  unfold views.is_exact(column, positions)
+  arrived_has_each_reading(positions[column.from..column.to])
+}
+
+// A range has only one list of dropouts. This says so of its first `count`.
+proof fn dropouts_are_unique(
+  one: [layout.Span],
+  other: [layout.Span],
+  positions: [i16?],
+  from: Int,
+  to: Int,
+  count: Int,
+) {
+  require arrivals.are_dropouts_of(one, positions, from, to)
+  require arrivals.are_dropouts_of(other, positions, from, to)
+  require 0 <= count <= max(one.size, other.size)
+  claim count <= min(one.size, other.size) and every i in 0..count { one[i] == other[i] }
+  decreases count
+
+  if count > 0 {
+    dropouts_are_unique(one, other, positions, from, to, count - 1)
+    if count <= one.size {
+      next_dropout_is_covered(one, other, positions, from, to, count - 1)
+    }
+
+    if count <= other.size {
+      next_dropout_is_covered(other, one, positions, from, to, count - 1)
+    }
+  }
+}
+
+proof fn next_dropout_is_covered(
+  one: [layout.Span],
+  other: [layout.Span],
+  positions: [i16?],
+  from: Int,
+  to: Int,
+  next: Int,
+) {
+  require arrivals.are_dropouts_of(one, positions, from, to)
+  require arrivals.are_dropouts_of(other, positions, from, to)
+  require 0 <= next < one.size, next <= other.size, next == 0 or one[next - 1] == other[next - 1]
+  claim next < other.size and other[next].from <= one[next].from
+  claim other[next].to < one[next].from or one[next].to <= other[next].to
+
+  prove arrivals.is_in_any(one, one[next].from) and positions[one[next].from] is none
+  prove arrivals.is_in_any(other, one[next].from) and next < other.size
+  prove not arrivals.is_in_any(other, other[next].to)
+  prove other[next].to == to or positions[other[next].to] is not none
+}
