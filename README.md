@@ -1,6 +1,6 @@
 # spikes
 
-A Stet package that builds a pyramid of lows and highs, so that a chart can zoom through a billion 16-bit readings without losing a spike. Feed it the readings in chunks, then ask for a range and a width, and you get a low and a high for each screen column.
+A Stet package that builds a pyramid of lows and highs, so that a chart can zoom through a billion 16-bit readings without losing a spike. Feed it the readings in chunks, then ask for a range and a width, and you get a low and a high for each screen column. Readings that never arrived show as dropouts, and not as values.
 
 Add it to your project with `stet add PATH/TO/THIS/FOLDER charts/spikes`, and then:
 
@@ -33,24 +33,70 @@ fn main() {
 |-|-|
 | `Pyramid.new()` | Makes an empty pyramid. |
 | `add(chunk)` | Adds the next `i16` readings, in a chunk of any size. You can keep adding between views. |
-| `size` | How many readings have been added. |
-| `columns(from, to, width, read)` | Returns `width` columns for the readings `from..to`, which leaves out `to`. Each has its own `from`, `to`, `extent` and `missing`. An empty range has no columns. |
+| `add_missing(count)` | Says that the next `count` readings are missing. A count below 0 or above 10,000,000,000 fails with `BadCount`, and changes nothing. |
+| `size` | How many positions there are, counting those that are missing. |
+| `columns(from, to, width, read)` | Returns `width` columns for the positions `from..to`, which leaves out `to`. An empty range has no columns. |
+| `count_missing(from, to)` | Returns how many of those positions are missing. |
+| `dropouts(from, to)` | Returns the dropouts among them, in order and cut to the range. Each has a `from` and a `to`. |
 
-`columns` fails with a `ViewError` if the range runs backward or outside the readings, if the width is less than 1, or if `read` returns the wrong number of readings. If `read` itself fails, as reading a file may, you get that failure.
+Each column has its own `from` and `to`, a count of the positions that are `missing`, and an `extent`. That holds the `low` and `high` of its readings that arrived, and is `none` if none did.
 
-The width has no upper limit, and one that's too large for memory stops the program. So if it comes from outside, as in a request to a server, limit it yourself.
+`columns` fails with a `ViewError` if the range runs backward or outside the readings, if the width is less than 1, or if `read` returns the wrong number of readings. If `read` itself fails, as reading a file may, you get that failure. `count_missing` and `dropouts` refuse a bad range in the same way, and read nothing back.
+
+The width has no upper limit. A column takes 32 bytes, and a width that's too large for memory stops the program. So if it comes from outside, as in a request to a server, limit it yourself.
+
+## Dropouts
+Missing readings take up positions, so later ones keep their place in time. Dropouts that touch are one. `read` is never asked for a missing position, but its positions count the missing ones. If you store only what arrived, `count_missing` finds your place:
+
+```stet
+import charts/spikes { Pyramid }
+
+fn main() {
+  var pyramid = Pyramid.new()
+  pyramid.add([5, 900])
+  pyramid.add_missing(5)
+  pyramid.add([-3, 7, 6])
+  pyramid.add_missing(2)
+
+  // Only what arrived is stored, so a position's place is found by leaving out what didn't.
+  stored: List<i16> = [5, 900, -3, 7, 6]
+  columns = pyramid.columns(0, pyramid.size, 4, (from, to) => {
+    skipped = pyramid.count_missing(0, from)
+    stored[from - skipped..to - skipped]
+  })
+
+  for column in columns {
+    shown = if column.extent is some(extent) { "{extent.low} to {extent.high}" } else { "nothing" }
+    Console.print("{column.from}..{column.to}: {shown}, {column.missing} missing")
+  }
+
+  for dropout in pyramid.dropouts(3, 11) { Console.print("dropout {dropout.from}..{dropout.to}") }
+}
+```
+```text
+0..3: 5 to 900, 1 missing
+3..6: nothing, 3 missing
+6..9: -3 to 7, 1 missing
+9..12: 6 to 6, 2 missing
+dropout 3..7
+dropout 10..11
+```
+
+**If your code has `column.low` and `column.high`,** from before there were dropouts, write `if column.extent is some(extent)` as above, and use `extent.low` and `extent.high`. In a loop, `extent = column.extent else continue` skips a column that has nothing to draw.
 
 ## How it works
 The lowest level has a low and a high for each 256 readings, and each level above it has one for each 16 buckets of the level below. The pyramid keeps no raw readings, so **`read(from, to)` has to return the same readings that you added.** Only their count is checked. It's asked for at most 65,536 at once, and never for any outside the view.
 
-| Readings in a column | Where the columns meet | What's read back |
+| Positions in a column | Where the columns meet | What's read back |
 |-|-|-|
 | 1,024 or more | At the edge of a bucket, within an eighth of a column of even spacing | Up to 255 readings at each end of the range, and none for the whole recording |
-| From 1 to just under 1,024 | Evenly, to the nearest reading below | The range |
-| Fewer than 1 | Each column shows the one reading under its left edge, so neighbors repeat | The range |
+| From 1 to just under 1,024 | Evenly, to the nearest position below | The range |
+| Fewer than 1 | Each column shows the one position under its left edge, so neighbors repeat | The range |
+
+Dropouts don't move the columns, but each may split a read in two. A dropout takes the buckets that so many readings would, plus 24 bytes in a sorted list, where a count takes two binary searches. So each report of 10,000,000,000 takes about 165 MB.
 
 ## The demo
-This feeds in a billion made-up readings, and draws a chart in the terminal at each step as it zooms in on their one spike. It takes about a second and 19 MB.
+This feeds in a billion made-up readings with two dropouts, and draws a chart in the terminal at each step as it zooms in on their one spike. The dropouts are shaded. It takes about a second and 19 MB.
 
     stet build demo/main.stet -o tmp/demo && tmp/demo
 
@@ -75,18 +121,29 @@ These are from bench/main.stet, which adds one chunk over and over, and reads ba
 | 2,000 columns of nearly a billion readings | 0.01 ms |
 | 2,000 columns of 2 million readings, the most that's read raw | 0.2 ms |
 
-## What's proved, and what's tested
-These are proved of the code that runs, vector loops included, for every recording, every way of cutting it into chunks and every view:
-- **Each column's low and high are exactly what a plain scan of its readings would find,** if `read` returns the readings that were added.
-- **The columns cover the range,** in order, with no gap and nothing from outside it. None is empty, and they overlap only if there are more of them than readings. Each starts within an eighth of a column of even spacing, rounded down to a whole reading.
-- **A lone spike shows at every zoom,** in the columns that cover it and in no others.
-- **How the readings were cut into chunks never changes an answer.**
-- A bad range or width is refused. Any other view succeeds, unless a read fails or has the wrong count, and then the view fails.
-- A view reads back nothing outside its range, and at most 65,536 readings at once. With 1,024 or more readings to a column, it makes at most two reads of up to 255, and none for the whole recording. A closer one makes at most one read, plus one for each 64,512 readings of its range.
-- After every `add`, the lowest level summarizes the readings, and each other level summarizes the one below, as far as it has got. The upper levels catch up once in 1,048,576 readings.
-- `add` and `columns` always end, and don't panic, even on a bad request, unless your `read` doesn't end or panics.
+These are from bench/dropouts.stet, with a million dropouts in a billion positions.
 
-The claims are on `Pyramid` in spikes.stet, in terms that scans.stet and views.stet define. proved.stet states the first four for a recording that's in memory, by making the real calls.
+| Job | Time |
+|-|-|
+| 2,000 columns of the whole | 0.2 ms, or 0.5 ms if nothing is in the cache |
+| 2,000 columns of 2 million positions, in about 2,000 reads | 1 ms |
+| Counting what's missing in a random range | 0.001 ms |
+
+## What's proved, and what's tested
+These are proved of the code that runs, vector loops included, for every recording, every way of cutting it into pieces and every view:
+- **Each column's low, high and missing count are exactly what a plain scan of its positions would find,** if `read` returns the readings that were added. So it shows only values that were read there, hides none, and has no extent just when nothing arrived.
+- **The columns cover the range,** in order, with no gap and nothing from outside it. None is empty, and they overlap only if there are more of them than positions. Each starts within an eighth of a column of even spacing, rounded down to a whole position. Where they meet depends only on the range and the width.
+- **A lone spike shows at every zoom,** in the columns that cover it and in no others.
+- **How the readings and the dropouts were cut into pieces never changes an answer.**
+- **A view never reads back a missing position.**
+- `count_missing` is exact. `dropouts` has a range's missing positions and no others, in order, and no two of them touch. Both refuse a bad range, and answer any other.
+- `add_missing` takes any count from 0 to 10,000,000,000. It refuses any other, and then changes nothing.
+- A bad range or width is refused. Any other view succeeds, unless a read fails or has the wrong count, and then the view fails.
+- A view reads back nothing outside its range, and at most 65,536 readings at once. With 1,024 or more positions to a column, it reads only among its first and last 255, in at most two reads, and reads nothing for the whole recording. A closer one makes at most one read, plus one for each 64,512 positions of its range. Either may make one more for each dropout that starts in its range.
+- After every `add` or `add_missing`, the lowest level summarizes the readings that arrived, and each other level summarizes the one below, as far as it has got. The upper levels catch up once in 1,048,576 positions.
+- `add`, `add_missing`, `count_missing`, `dropouts` and `columns` always end, and don't panic, even on a bad request, unless your `read` doesn't end or panics.
+
+The claims are on `Pyramid` in spikes.stet, in terms that scans.stet, arrivals.stet and views.stet define. proved.stet states the first four for a recording that's in memory, by making the real calls.
 
 Where the proofs stop:
 - **Nothing checks that `read` returns the right readings.** If it returns the right number of wrong ones, you get wrong columns. So if your file changes after it's added, a spike can vanish as you zoom in.
@@ -96,13 +153,13 @@ Where the proofs stop:
 - The proofs trust the compiler's vector instructions, and that sharing a loop among the cores gives a plain loop's result.
 
 Only tested:
-- An optimized build matches a plain scan on a billion readings, and on a recording that's viewed while it grows. Its positions don't wrap past 32 bits.
+- An optimized build matches a plain scan on a billion readings, with no dropouts and with a million, and on a recording that's viewed while it grows. Its positions don't wrap past 32 bits, and it takes a dropout of 10,000,000,000.
 - The demo stays under 64 MB.
 - A wide view uses the largest buckets that fit four to a column, and its fast loop does make columns. Only speed and the exact boundaries depend on that.
 - A failure of your `read` comes back as it was, and each error's text says what was wrong.
 
-The times above are measured by hand, and nothing checks them.
+The times above, and the other figures for memory, are measured by hand, and nothing checks them.
 
 The range, the width and the size of each read are checked on every call.
 
-`stet add` checks some of these proofs, which takes two or three minutes the first time. A release takes about a minute more, the first time and when you change your `read`. `stet add` also says that one loop may not terminate, but that loop is proved to end.
+`stet add` checks some of these proofs, which takes about three minutes the first time. A release takes about a minute more, the first time and when you change your `read`. `stet add` also says that one loop may not terminate, but that loop is proved to end.

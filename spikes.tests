@@ -544,3 +544,15 @@ test "the upper levels catch up in the middle of a dropout" {
     }
   }
 }
+
+// README.md has this example.
+test "a caller who stores only what arrived finds its place by the count" {
+  pyramid = pyramid_of_positions(two_dropouts)
+  stored: List<i16> = [5, 900, -3, 7, 6]
+  columns = pyramid.columns(0, pyramid.size, 4, (from, to) => {
+    skipped = pyramid.count_missing(0, from)
+    stored[from - skipped..to - skipped]
+  })
+
+  expect columns.map(as_plain) == plain.view(two_dropouts, 0, 12, 4)
+}
