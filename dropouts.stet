@@ -82,7 +82,6 @@ pub fn Dropouts.count(self, from: Size, to: Size) -> Size {
   require from <= to
   claim result == @total(to) - @total(from)
 
-  proof @total_rises(from, to)
   @missing_before(to) - @missing_before(from)
 }
 
@@ -101,13 +100,12 @@ pub fn Dropouts.missing_before_each(self, positions: [Size]) -> List<Size> {
   // Each search has passed `started[i]` dropouts, and may pass up to `left` more.
   var started = List.filled(positions.size, Size(0)), left = @runs.size
   while left > 0 {
-    invariant started.size == positions.size
     invariant every j in 0..positions.size { is_narrowed(@runs, started[j], left, positions[j]) }
     decreases left
 
     half = left.ceil_div(2)
     for i, position in positions {
-      invariant started.size == positions.size
+      // The searches before this one have taken this round's step.
       invariant every j in 0..positions.size {
         is_narrowed(@runs, started[j], if j < i { left - half } else { left }, positions[j])
       }
@@ -142,19 +140,9 @@ pub fn Dropouts.within(self, from: Size, to: Size) -> List<Span> {
   if from == to { return [] }
 
   ended = @runs.partition_point(run => run.to <= from)
-  spans = @runs[ended..@started_before(to)].map(run => {
+  @runs[ended..@started_before(to)].map(run => {
     Span { from: max(run.from, from), to: min(run.to, to) }
   })
-
-  prove every i in 0..@runs.size {
-    if from < @runs[i].to and @runs[i].from < to {
-      0 <= i - ended < spans.size
-        and spans[i - ended].from == max(@runs[i].from, from)
-        and spans[i - ended].to == min(@runs[i].to, to)
-    }
-  }
-
-  spans
 }
 
 fn Dropouts.started_before(self, position: Size) -> Size {

@@ -47,9 +47,7 @@ fn readings_in(positions: [i16?]) -> List<i16> {
   claim result == arrived(positions)
 
   var readings = List<i16>()
-  for i, position in positions {
-    invariant readings == arrived(positions[..i])
-
+  for position in positions {
     if position is some(reading) { readings.push(reading) }
   }
 
@@ -83,9 +81,7 @@ fn feed(pieces: [Piece]) -> Pyramid {
   claim succeeds and result.positions == positions_of(pieces)
 
   var pyramid = Pyramid.new()
-  for i, piece in pieces {
-    invariant pyramid.positions == positions_of(pieces[..i])
-
+  for piece in pieces {
     match piece {
       :chunk(readings) => pyramid.add(readings)
       :dropout(count) => pyramid.add_missing(count)

@@ -105,8 +105,6 @@ pub fn Pyramid.add(edit self, chunk: [i16]) {
   claim terminates
 
   spec before = self
-  proof @missing.none_past_the_end()
-  proof arrivals.all_are_missing(@positions, @size, @size)
   filled = @size % bucket_size
   @positions = proof_only(@positions + arrivals.present(chunk))
   @size += chunk.size
@@ -141,7 +139,6 @@ pub fn Pyramid.add_missing(edit self, count: Int) fails BadCount {
   if count == 0 { return }
 
   spec before = self
-  proof @missing.none_past_the_end()
   buckets = (@size % bucket_size + count) / bucket_size
   if buckets > 0 {
     @levels.add_missing(buckets, @unfinished)
@@ -175,6 +172,8 @@ pub fn Pyramid.count_missing(self, from: Int, to: Int) -> Size fails ViewError {
   claim terminates
 
   @check_range(from, to)
+
+  // The dropouts' totals agree with a count of the positions.
   proof @missing.total_is_exact(@positions, from, to)
   @missing.count(from, to)
 }
@@ -261,7 +260,6 @@ pub fn Pyramid.columns<E>(
     }
 
   @check_range(from, to)
-  proof arrivals.dropouts_add_up(@positions, from, to)
   if width < 1 { fail ViewError.bad_width(width) }
   if from == to { return [] }
 
@@ -567,26 +565,12 @@ fn Pyramid.scan_columns(self, spans: [Span], readings: [i16], piece: Span) -> Li
   var columns = List<Column>()
   for index, span in spans {
     invariant columns.size == index
-    invariant every i in 0..index {
-      columns[i].from == spans[i].from and columns[i].to == spans[i].to
-    }
-
-    invariant if readings == arrived(@positions[piece.from..piece.to]) {
-      are_exact(columns, @positions)
-    }
 
     Span { from, to } = span
     proof arrivals.readings_within(@positions, piece.from, from, to, piece.to)
     own = readings[@count_arrived(piece.from, from)..@count_arrived(piece.from, to)]
     extent = if own.is_empty() { none } else { some(extents.of_readings(own)) }
-    column = Column { from, to, extent, missing: to - from - own.size }
-    prove if readings == arrived(@positions[piece.from..piece.to]) {
-      is_exact(column, @positions)
-    } by {
-      unfold is_exact(column, @positions)
-    }
-
-    columns.push(column)
+    columns.push(Column { from, to, extent, missing: to - from - own.size })
   }
 
   columns

@@ -7,8 +7,6 @@ pub proof fn readings_join(positions: [i16?], from: Int, middle: Int, to: Int) {
     == arrived(positions[from..middle]) + arrived(positions[middle..to])
   decreases to - middle
 
-  unfold arrived(positions[from..to])
-  unfold arrived(positions[middle..to])
   if middle < to { readings_join(positions, from, middle, to - 1) }
 }
 
@@ -39,7 +37,6 @@ proof fn chunk_arrived(positions: [i16?], chunk: [i16]) {
   require positions.size == chunk.size, every i in 0..chunk.size { positions[i] == some(chunk[i]) }
   claim arrived(positions) == chunk
 
-  unfold arrived(positions)
   if chunk.size > 0 {
     chunk_arrived(positions[..chunk.size - 1], chunk[..chunk.size - 1])
   }
@@ -86,7 +83,6 @@ pub proof fn run_arrived(spans: [Span], positions: [i16?], from: Int, to: Int, i
   claim dropouts_starting(positions, start, end) >= 0
 
   readings_join(positions, from, start, end)
-  dropouts_add_up(positions, start, end)
 }
 
 pub proof fn dropout_is_skipped(spans: [Span], positions: [i16?], from: Int, to: Int, index: Int) {
@@ -98,10 +94,7 @@ pub proof fn dropout_is_skipped(spans: [Span], positions: [i16?], from: Int, to:
   claim dropouts_starting(positions, span.from, span.to)
     >= Int(run_start(spans, from, index) < span.from)
 
-  run_arrived(spans, positions, from, to, index)
-  all_are_missing(positions, span.from, span.to)
   readings_join(positions, from, span.from, span.to)
-  dropouts_add_up(positions, span.from, span.to)
 }
 
 // A run of the lowest level's buckets has the same extent as their readings.
@@ -120,16 +113,7 @@ pub proof fn run_has_its_readings(
   if from < to {
     run_has_its_readings(pairs, unfinished, positions, from, to - 1)
     extents_join(positions, from * bucket_size, (to - 1) * bucket_size, to * bucket_size)
-  } else {
-    all_are_missing(positions, from * bucket_size, to * bucket_size)
   }
-}
-
-proof fn earlier_extent_stays(before: [i16?], added: [i16?], from: Int, to: Int) {
-  require 0 <= from <= to <= before.size
-  claim extent_in(before + added, from, to) == extent_in(before, from, to)
-
-  prove (before + added)[from..to] == before[from..to]
 }
 
 // A range's extent, once a chunk has been added.
@@ -146,14 +130,9 @@ proof fn extent_after_chunk(before: [i16?], chunk: [i16], from: Int, to: Int) {
       scanned(chunk[from - size..to - size])
     }
 
-  if from <= size {
-    earlier_extent_stays(before, present(chunk), from, min(to, size))
-  }
-
   if to >= size {
     start = max(from, size)
     chunk_arrived(positions[start..to], chunk[start - size..to - size])
-    prove extent_in(positions, start, to) == scanned(chunk[start - size..to - size])
     if from <= size { extents_join(positions, from, size, to) }
   }
 }
@@ -165,14 +144,7 @@ proof fn extent_after_dropout(before: [i16?], count: Int, from: Int, to: Int) {
   claim extent_in(positions, from, to)
     == if from <= size { extent_in(before, from, min(to, size)) } else { extents.nothing }
 
-  if from <= size {
-    earlier_extent_stays(before, absent(count), from, min(to, size))
-  }
-
-  if to >= size {
-    all_are_missing(positions, max(from, size), to)
-    if from <= size { extents_join(positions, from, size, to) }
-  }
+  if from <= size <= to { extents_join(positions, from, size, to) }
 }
 
 // What `Pyramid.add` does to the buckets keeps them right.
@@ -197,17 +169,12 @@ pub proof fn buckets_after_chunk(
   positions = before + present(chunk)
   claim has_buckets_of(pairs, unfinished, positions)
 
-  prove pairs.size == 2 * (positions.size / bucket_size)
   extent_after_chunk(before, chunk, pairs.size / 2 * bucket_size, positions.size)
   prove every i in 0..pairs.size / 2 {
     pair_of(pairs, i) == extent_in(positions, i * bucket_size, (i + 1) * bucket_size)
   } by {
     extent_after_chunk(before, chunk, i * bucket_size, (i + 1) * bucket_size)
     done = old_pairs.size / 2
-    if i < done {
-      earlier_extent_stays(before, present(chunk), i * bucket_size, (i + 1) * bucket_size)
-      prove pair_of(pairs, i) == pair_of(old_pairs, i)
-    }
 
     if i > done {
       prove pair_of(pairs, i) == scans.bucket(chunk[room..], i - done - 1)
@@ -236,12 +203,5 @@ pub proof fn buckets_after_dropout(
   positions = before + absent(count)
   claim has_buckets_of(pairs, unfinished, positions)
 
-  prove pairs.size == 2 * (positions.size / bucket_size)
   extent_after_dropout(before, count, pairs.size / 2 * bucket_size, positions.size)
-  prove every i in 0..pairs.size / 2 {
-    pair_of(pairs, i) == extent_in(positions, i * bucket_size, (i + 1) * bucket_size)
-  } by {
-    extent_after_dropout(before, count, i * bucket_size, (i + 1) * bucket_size)
-    if i < old_pairs.size / 2 { prove pair_of(pairs, i) == pair_of(old_pairs, i) }
-  }
 }

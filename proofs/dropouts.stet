@@ -26,9 +26,7 @@ proof fn Dropouts.total_from_last(self, position: Int, started: Int) {
 
   decreases position
 
-  unfold @total(position)
   if position > 0 {
-    prove @has(position - 1) == (started > 0 and position <= @runs[started - 1].to)
     if started > 0 and @runs[started - 1].from == position - 1 {
       @total_from_last(position - 1, started - 1)
     } else {
@@ -50,13 +48,5 @@ pub proof fn Dropouts.total_is_exact(self, positions: [i16?], from: Int, to: Int
   claim @total(to) - @total(from) == arrivals.missing_in(positions, from, to)
   decreases to - from
 
-  if from < to {
-    @total_is_exact(positions, from, to - 1)
-    prove @has(to - 1) == (positions[to - 1] is none)
-    unfold @total(to)
-  }
-}
-
-pub proof fn Dropouts.none_past_the_end(self) {
-  claim every position: Int { position < @end() or not @has(position) }
+  if from < to { @total_is_exact(positions, from, to - 1) }
 }

@@ -59,12 +59,9 @@ pub proof fn Layout.spans_are_in_order(self, spans: [Span], first: Int, end: Int
     @edge(first) <= spans[i].from < spans[i].to <= spans[spans.size - 1].to
   } by {
     @edges_are_in_order(first, first + i)
-    @edges_are_in_order(first + i, next - 1)
-    @edges_are_in_order(first + i + 1, next)
   }
 
   claim if next < @width { @edge(next) == spans[spans.size - 1].to } by {
-    @even_boundaries_step(next - 1)
     @even_boundaries_step(next)
   }
 }

@@ -6,15 +6,12 @@ proof fn arrived_has_each_reading(positions: [i16?]) {
   }
 
   claim every reading in arrived(positions) { positions.has(some(reading)) }
-
-  unfold arrived(positions)
 }
 
 proof fn exact_column_is_honest(column: Column, positions: [i16?]) {
   require views.is_exact(column, positions), positions.size <= 1 << 48
   claim matches_a_scan(column, positions) and is_honest(column, positions)
 
-  unfold views.is_exact(column, positions)
   arrived_has_each_reading(positions[column.from..column.to])
 }
 
@@ -60,7 +57,5 @@ proof fn next_dropout_is_covered(
   claim other[next].to < one[next].from or one[next].to <= other[next].to
 
   prove arrivals.is_in_any(one, one[next].from) and positions[one[next].from] is none
-  prove arrivals.is_in_any(other, one[next].from) and next < other.size
   prove not arrivals.is_in_any(other, other[next].to)
-  prove other[next].to == to or positions[other[next].to] is not none
 }

@@ -46,7 +46,6 @@ proof fn swept_piece_is_exact(column: Column, piece: [i16], origin: Int, positio
   claim if piece == arrived(positions[origin..origin + piece.size]) { is_exact(column, positions) }
 
   arrivals.readings_within(positions, origin, column.from, column.to, origin + piece.size)
-  unfold is_exact(column, positions)
 }
 
 proof fn Pyramid.dropouts_around_column(self, layout: Layout, index: Int) {
@@ -59,11 +58,7 @@ proof fn Pyramid.dropouts_around_column(self, layout: Layout, index: Int) {
   layout.edges_are_in_order(index, index + 1)
   arrivals.dropouts_add_up(@positions, layout.from, layout.edge(index))
   arrivals.dropouts_add_up(@positions, layout.edge(index), layout.edge(index + 1))
-  arrivals.dropouts_add_up(@positions, layout.edge(index + 1), layout.to)
-  if index > 0 {
-    layout.edges_are_in_order(1, index)
-    arrivals.dropouts_add_up(@positions, layout.edge(1), layout.edge(index))
-  }
+  if index > 0 { layout.edges_are_in_order(1, index) }
 }
 
 // What `mark_missing` does to a column.
@@ -78,9 +73,8 @@ spec fn Pyramid.is_marked(self, column: Column, before: Column) -> Bool {
 proof fn Pyramid.marked_column_is_exact(self, column: Column, before: Column) {
   require @is_marked(column, before)
   claim if views.is_unmarked(before, @positions) { is_exact(column, @positions) } by {
+    // The dropouts' totals agree with a count of the positions.
     @missing.total_is_exact(@positions, column.from, column.to)
-    unfold is_exact(column, @positions)
-    unfold extent_in(@positions, column.from, column.to)
   }
 }
 
@@ -96,7 +90,6 @@ proof fn Pyramid.columns_share_the_missing(self, layout: Layout, columns: [Colum
   } by {
     layout_covers_its_range(layout, columns)
     @missing.total_rises(layout.from, columns[i].from)
-    @missing.total_rises(columns[i].from, columns[i].to)
     @missing.total_rises(columns[i].to, layout.to)
     if @is_marked(columns[i], columns[i]) { @marked_column_is_exact(columns[i], columns[i]) }
   }
