@@ -1,0 +1,26 @@
+// Decides which positions each column of a view by step covers.
+
+must not panic
+
+import ./layout { Span }
+
+// The positions from..to, cut at each multiple of `step`.
+pub type Steps { pub readonly from: Size, pub readonly to: Size, pub readonly step: Int }
+  where from < to and step >= 1
+
+pub fn Steps.new(from: Size, to: Size, step: Int) -> Steps {
+  require from < to, step >= 1
+
+  Steps { from, to, step }
+}
+
+// How many steps the range touches.
+pub fn Steps.count(self) -> Size { (@to - 1) / @step - @from / @step + 1 }
+
+// Returns the positions that a column covers, which are those of its step that are in the range.
+pub fn Steps.column(self, index: Int) -> Span {
+  require 0 <= index < @count()
+
+  start = (@from / @step + index) * @step
+  Span { from: max(start, @from), to: start + min(@step, @to - start) }
+}
