@@ -42,12 +42,25 @@ pub fn view(positions: [i16?], from: Int, to: Int, width: Int) -> List<Column> {
     if i == 0 or i == width { even } else { (even + grid / 2) / grid * grid }
   })
 
-  List.filled_by(width, i => {
-    end = max(edges[i + 1], edges[i] + 1)
-    own = positions[edges[i]..end]
-    readings = own.filter_map(reading => reading)
-    (edges[i], end, if readings.is_empty() { none } else { some(scan(readings)) }, missing(own))
-  })
+  List.filled_by(width, i => column(positions, edges[i], max(edges[i + 1], edges[i] + 1)))
+}
+
+// A view by step. It goes through the range, and ends a column at each multiple that it comes to.
+pub fn view_by_step(positions: [i16?], from: Int, to: Int, step: Int) -> List<Column> {
+  var columns = List<Column>(), start = from
+  for at in from + 1..=to {
+    if at % step != 0 and at < to { continue }
+    columns.push(column(positions, start, at))
+    start = at
+  }
+
+  columns
+}
+
+fn column(positions: [i16?], from: Int, to: Int) -> Column {
+  own = positions[from..to]
+  readings = own.filter_map(reading => reading)
+  (from, to, if readings.is_empty() { none } else { some(scan(readings)) }, missing(own))
 }
 
 // Readings that wander, with an occasional spike. White noise wouldn't do, as any long run of it

@@ -12,6 +12,7 @@ import ./extents { bucket_size }
 import ./layout { Layout }
 import ./levels { Levels }
 import ./scans
+import ./steps { Steps }
 import ./sweeps
 import ./views {
   are_exact, are_unmarked, covers, follows, is_exact, is_laid_out, is_ragged_end, reads_back,
@@ -47,6 +48,8 @@ pub type ViewError =
   | bad_range(from: Int, to: Int, size: Size)
   // The width is less than 1.
   | bad_width(Int)
+  // The step is less than 1.
+  | bad_step(Int)
   // The caller's `read` returned more or fewer readings than it was asked for.
   | wrong_count(asked: Size, got: Size)
 
@@ -55,6 +58,7 @@ ViewError is Shown {
     match self {
       :bad_range(from, to, size) => "{from}..{to} isn't a range of the {size} readings"
       :bad_width(width) => "a view needs at least 1 column, and was given {width}"
+      :bad_step(step) => "a view needs a step of at least 1, and was given {step}"
       :wrong_count(asked, got) => "asked to read back {asked} readings, but got {got}"
     }
   }
@@ -270,6 +274,53 @@ pub fn Pyramid.columns<E>(
   columns
 }
 
+// Returns columns that cover the positions from..to and meet at the multiples of `step`, or no
+// columns if that range is empty. The first and the last are cut to the range. Every other column
+// is a whole step, so it stays the same as the range moves or the recording grows.
+//
+// `read` is used as it is by `columns`.
+pub fn Pyramid.columns_by_step<E>(
+  self,
+  from: Int,
+  to: Int,
+  step: Int,
+  read: fn(Size, Size) -> List<i16> fails E,
+) -> List<Column> fails ViewError | E {
+  @check_range(from, to)
+  if step < 1 { fail ViewError.bad_step(step) }
+  if from == to { return [] }
+
+  @wide_steps(Steps.new(from, to, step), read)
+}
+
+// Takes each column from the levels, and reads back only the buckets that its ends split.
+fn Pyramid.wide_steps<E>(
+  self,
+  steps: Steps,
+  read: fn(Size, Size) -> List<i16> fails E,
+) -> List<Column> fails ViewError | E {
+  var columns = List<Column>()
+  columns.reserve_exact(steps.count())
+  for index in 0..steps.count() { columns.push(@column(steps.column(index), read)) }
+  columns
+}
+
+// Returns the column for a span of any size, wherever it starts and ends.
+fn Pyramid.column<E>(self, span: Span, read: fn(Size, Size) -> List<i16> fails E) -> Column
+    fails ViewError | E {
+  Span { from, to } = span
+  missing = @missing.count(from, to)
+  if missing == to - from { return Column { from, to, extent: none, missing } }
+
+  extent = if to - from < bucket_size {
+    extents.of_readings(@read_arrived(from, to, read))
+  } else {
+    @extent(span, read)
+  }
+
+  Column { from, to, extent, missing }
+}
+
 // Takes most columns from one level. The first and the last few are looked up one at a time, as are
 // any that the level hasn't caught up with.
 fn Pyramid.wide_view<E>(
@@ -363,8 +414,8 @@ fn Pyramid.mark_missing(self, layout: Layout, edit columns: [Column]) {
   }
 }
 
-// Returns the extent of a column that's wider than a bucket. Only a view's two ends can fall inside
-// a bucket, so only its first and last columns read anything back.
+// Returns the extent of a column that's at least as wide as a bucket. It reads back only at an end
+// that falls inside a bucket.
 fn Pyramid.extent<E>(self, span: Span, read: fn(Size, Size) -> List<i16> fails E) -> Extent
     fails ViewError | E {
   spec ragged_ends = Int(span.from % bucket_size != 0) + Int(span.to % bucket_size != 0)

@@ -334,6 +334,7 @@ test "whichever read fails, the view stops there with that failure" {
 test "each error says what was wrong" {
   expect "{ViewError.bad_range(5, 20, 10)}" == "5..20 isn't a range of the 10 readings"
   expect "{ViewError.bad_width(0)}" == "a view needs at least 1 column, and was given 0"
+  expect "{ViewError.bad_step(-4)}" == "a view needs a step of at least 1, and was given -4"
   expect "{ViewError.wrong_count(8, 7)}" == "asked to read back 8 readings, but got 7"
   expect "{BadCount { count: -1 }}"
     == "a count of missing readings has to be from 0 to 10000000000, and was -1"
@@ -555,4 +556,158 @@ test "a caller who stores only what arrived finds its place by the count" {
   })
 
   expect columns.map(as_plain) == plain.view(two_dropouts, 0, 12, 4)
+}
+
+// Draws a view by step, and checks it against the limits on reads and the plain version.
+fn checked_steps(
+  pyramid: Pyramid,
+  positions: [i16?],
+  from: Int,
+  to: Int,
+  step: Int,
+) -> List<Column> {
+  var read_back = 0
+  columns = pyramid.columns_by_step(from, to, step, (a, b) => {
+    expect from <= a < b <= to and b - a <= 65_536
+    read_back += b - a
+    positions[a..b].map(reading => reading else panic("{a}..{b} has a missing position"))
+  })
+
+  expect read_back <= 510 * columns.size
+  expect columns.map(as_plain) == plain.view_by_step(positions, from, to, step)
+  columns
+}
+
+test "a view by step has a column for each step" {
+  pyramid = pyramid_with_two_dropouts(each(false, true))
+  expect checked_steps(pyramid, two_dropouts, 0, 12, 4)
+    == [column(0, 4, 5, 900, 2), column(4, 8, -3, -3, 3), column(8, 12, 6, 7, 2)]
+  expect checked_steps(pyramid, two_dropouts, 6, 9, 1)
+    == [blank(6, 7), column(7, 8, -3, -3, 0), column(8, 9, 7, 7, 0)]
+  for step in [12, 13, Int.max_value()] {
+    expect checked_steps(pyramid, two_dropouts, 0, 12, step) == [column(0, 12, -3, 900, 7)]
+  }
+}
+
+test "a step that's partly in view shows nothing from outside the range" {
+  expect checked_steps(pyramid_of_positions(two_dropouts), two_dropouts, 2, 9, 4)
+    == [blank(2, 4), column(4, 8, -3, -3, 3), column(8, 9, 7, 7, 0)]
+}
+
+test "adding to the recording leaves the steps in view as they were" {
+  var pyramid = pyramid_of_positions(two_dropouts)
+  more: List<i16?> = [none, 20, -20, 1]
+  pyramid.add_positions(more)
+  expect checked_steps(pyramid, two_dropouts + more, 4, 16, 4)
+    == [column(4, 8, -3, -3, 3), column(8, 12, 6, 7, 2), column(12, 16, -20, 20, 1)]
+}
+
+test "panning leaves the steps in view as they were" {
+  var positions = List.filled(1_000_000, some(i16(10)))
+  positions[499_999] = 900
+  positions[500_000] = -700
+  for at in 501_500..503_000 { positions[at] = none }
+  pyramid = pyramid_of_positions(positions)
+  seconds: List<Column> = [
+    column(498_000, 499_000, 10, 10, 0),
+    column(499_000, 500_000, 10, 900, 0),
+    column(500_000, 501_000, -700, 10, 0),
+    column(501_000, 502_000, 10, 10, 500),
+    blank(502_000, 503_000),
+  ]
+  expect checked_steps(pyramid, positions, 498_000, 502_000, 1000) == seconds[..4]
+  expect checked_steps(pyramid, positions, 499_000, 503_000, 1000) == seconds[1..]
+}
+
+test "an empty range has no steps, and a bad range is refused before a bad step" {
+  pyramid = pyramid_of_positions(two_dropouts)
+  expect pyramid.columns_by_step(4, 4, 2, unplugged) == []
+  expect pyramid.columns_by_step(5, 5, 2, unplugged) == []
+  expect Pyramid.new().columns_by_step(0, 0, 1, unplugged) == []
+  for (from, to, step) in [(0, 12, 0), (0, 12, -4), (4, 4, 0), (0, 12, Int.min_value())] {
+    expect pyramid.columns_by_step(from, to, step, zeros) fails ViewError.bad_step(step)
+  }
+
+  for (from, to, step) in [(0, 16, 4), (8, 4, 4), (0, 16, 0), (-4, 4, 4)] {
+    expect pyramid.columns_by_step(from, to, step, zeros) fails ViewError.bad_range(from, to, 12)
+  }
+}
+
+test "steps within a dropout need no read, and a failed read elsewhere fails the view" {
+  pyramid = pyramid_of_positions(two_dropouts)
+  expect pyramid.columns_by_step(2, 6, 2, unplugged) == [blank(2, 4), blank(4, 6)]
+  expect pyramid.columns_by_step(0, 12, 4, unplugged) fails Unplugged {}
+}
+
+test "whichever read fails or is the wrong size, a view by step stops there" {
+  var positions = List.filled(140_000, some(i16(0)))
+  positions[220] = none
+  pyramid = pyramid_of_positions(positions)
+  step = each(1000, 46_600)
+  var sizes = List<Size>()
+  _ = pyramid.columns_by_step(200, 139_900, step, (a, b) => {
+    sizes.push(b - a)
+    zeros(a, b)
+  })
+
+  for earlier, asked in sizes {
+    var reads = 0
+    expect pyramid.columns_by_step(200, 139_900, step, (a, b) => {
+      reads += 1
+      if reads > earlier { fail LostRead { number: reads } }
+      zeros(a, b)
+    }) fails LostRead { number: earlier + 1 }
+
+    for extra in [-1, 1] {
+      reads = 0
+      expect pyramid.columns_by_step(200, 139_900, step, (a, b) => {
+        reads += 1
+        zeros(a, if reads > earlier { b + extra } else { b })
+      }) fails ViewError.wrong_count(asked, asked + extra)
+
+      expect reads == earlier + 1
+    }
+  }
+}
+
+test "every view by step of every pattern of dropouts in a tiny recording matches a plain scan" {
+  readings: List<i16> = [0, 32_767, -1, -32_768, 7, 2]
+  for pattern in 0..64 {
+    positions =
+      List.filled_by(6, i => if (pattern >> i) & 1 == 1 { none } else { some(readings[i]) })
+    pyramid = pyramid_of_positions(positions)
+    for to in 0..=6 {
+      for from in 0..=to {
+        for step in 1..=7 { _ = checked_steps(pyramid, positions, from, to, step) }
+      }
+    }
+  }
+}
+
+// The readings rise steadily, so a column that's off by one reading gets another answer.
+test "steps and ranges on either side of a bucket's edge match a plain scan" {
+  positions = List.filled_by(each(10_240, 10_241, 10_495), i => some(i16(i)))
+  pyramid = pyramid_of_positions(positions)
+  for step in [255, 256, 257, 1023, 1024, 1025, 5000, Int.max_value()] {
+    for from in [0, 1, 768, 769, 770, 1024, 4999] {
+      for to in [5001, 5120, 5121, 5376, positions.size - 1, positions.size] {
+        _ = checked_steps(pyramid, positions, from, to, step)
+      }
+    }
+  }
+}
+
+test "no whole step changes as a growing recording is panned" (seed: u64) {
+  var rng = random.new(~seed), pyramid = Pyramid.new(), seen = Map<Size, Column>()
+  positions = plain.patchy(1 + rng.below(1 << (8 + rng.below(10))), seed)
+  step = 1 + rng.below(1 << rng.below(17))
+  for piece in positions.chunks(1 + positions.size / 4) {
+    pyramid.add_positions(piece)
+    from = rng.below(pyramid.size)
+    for (a, b) in [(from / 2, from + rng.below(pyramid.size - from)), (from, pyramid.size)] {
+      for shown in checked_steps(pyramid, positions, a, b, step) {
+        if shown.to - shown.from == step { expect seen.get_or_insert(shown.from, shown) == shown }
+      }
+    }
+  }
 }
