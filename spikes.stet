@@ -24,6 +24,10 @@ part proofs/spikes
 // and is far more than a column that's read raw can hold.
 pub const max_read = 65_536
 
+// A view with a smaller step reads its whole range back. That takes a few large reads in place of
+// two small ones for each column, and is no more than a close view by width reads.
+const min_wide_step = 1024
+
 // The most readings that one report can say are missing.
 pub const max_missing = 10_000_000_000
 
@@ -290,7 +294,27 @@ pub fn Pyramid.columns_by_step<E>(
   if step < 1 { fail ViewError.bad_step(step) }
   if from == to { return [] }
 
-  @wide_steps(Steps.new(from, to, step), read)
+  steps = Steps.new(from, to, step)
+  if step < min_wide_step { @close_steps(steps, read) } else { @wide_steps(steps, read) }
+}
+
+// Scans the raw readings, in pieces of as many columns as fit in one read.
+fn Pyramid.close_steps<E>(
+  self,
+  steps: Steps,
+  read: fn(Size, Size) -> List<i16> fails E,
+) -> List<Column> fails ViewError | E {
+  require steps.step < min_wide_step
+
+  var columns = List<Column>()
+  columns.reserve_exact(steps.count())
+  while columns.size < steps.count() {
+    spans = steps.columns(columns.size, min(columns.size + max_read / steps.step, steps.count()))
+    piece = Span { from: spans[0].from, to: end_of(spans) }
+    columns.extend(@scan_columns(spans, @read_arrived(piece.from, piece.to, read), piece))
+  }
+
+  columns
 }
 
 // Takes each column from the levels, and reads back only the buckets that its ends split.

@@ -573,7 +573,7 @@ fn checked_steps(
     positions[a..b].map(reading => reading else panic("{a}..{b} has a missing position"))
   })
 
-  expect read_back <= 510 * columns.size
+  expect read_back <= if step < 1024 { to - from } else { 256 * columns.size + 254 }
   expect columns.map(as_plain) == plain.view_by_step(positions, from, to, step)
   columns
 }
@@ -710,4 +710,28 @@ test "no whole step changes as a growing recording is panned" (seed: u64) {
       }
     }
   }
+}
+
+test "small steps match a plain scan wherever a dropout lies among their pieces" {
+  var positions = plain.jagged(140_000, 14).map(reading => some(reading))
+  (from, to) = each((0, 0), (65_535, 65_537), (60_000, 135_000))
+  for at in from..to { positions[at] = none }
+  _ = checked_steps(pyramid_of_positions(positions), positions, 3, 139_999, each(1, 256, 1023))
+}
+
+// Returns the ranges that a view by step of 300,000 readings asks to read back.
+fn reads_by_step(from: Int, to: Int, step: Int) -> List<(Int, Int)> {
+  var reads = List<(Int, Int)>()
+  _ = pyramid_of(zeros(0, 300_000)).columns_by_step(from, to, step, (a, b) => {
+    reads.push((a, b))
+    zeros(a, b)
+  })
+
+  reads
+}
+
+test "small steps are read in large pieces, and large ones only where they split a bucket" {
+  expect reads_by_step(500, 100_000, 1000) == [(500, 65_000), (65_000, 100_000)]
+  expect reads_by_step(0, 300_000, 200_000) == [(199_936, 200_000), (200_000, 200_192)]
+  expect reads_by_step(0, 300_000, 1024) == []
 }

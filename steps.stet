@@ -24,3 +24,10 @@ pub fn Steps.column(self, index: Int) -> Span {
   start = (@from / @step + index) * @step
   Span { from: max(start, @from), to: start + min(@step, @to - start) }
 }
+
+// Returns what each of the columns first..end covers.
+pub fn Steps.columns(self, first: Size, end: Size) -> List<Span> {
+  require first <= end <= @count()
+
+  List.filled_by(end - first, i => @column(first + i))
+}
