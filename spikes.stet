@@ -323,17 +323,24 @@ fn Pyramid.wide_steps<E>(
   steps: Steps,
   read: fn(Size, Size) -> List<i16> fails E,
 ) -> List<Column> fails ViewError | E {
+  // Counting first brings the dropouts near each boundary into the cache, where the reads need
+  // them.
+  spans = steps.columns(0, steps.count())
+  totals = @missing.missing_before_each([steps.from] + spans.map(span => span.to))
   var columns = List<Column>()
-  columns.reserve_exact(steps.count())
-  for index in 0..steps.count() { columns.push(@column(steps.column(index), read)) }
+  columns.reserve_exact(spans.size)
+  for i, span in spans { columns.push(@column(span, totals[i + 1] - totals[i], read)) }
   columns
 }
 
-// Returns the column for a span of any size, wherever it starts and ends.
-fn Pyramid.column<E>(self, span: Span, read: fn(Size, Size) -> List<i16> fails E) -> Column
-    fails ViewError | E {
+// Returns the column for a span of any size, of whose positions `missing` are missing.
+fn Pyramid.column<E>(
+  self,
+  span: Span,
+  missing: Size,
+  read: fn(Size, Size) -> List<i16> fails E,
+) -> Column fails ViewError | E {
   Span { from, to } = span
-  missing = @missing.count(from, to)
   if missing == to - from { return Column { from, to, extent: none, missing } }
 
   extent = if to - from < bucket_size {

@@ -1,6 +1,6 @@
 // Times views and counts of a billion positions, with a thousand dropouts and with a million.
 import random
-import spikes { Pyramid }
+import spikes { Column, Pyramid, ViewError }
 import ../demo/recording
 
 const width = 2000
@@ -18,9 +18,16 @@ fn main() {
     }
 
     Console.print("{dropouts.with_commas()} dropouts, added in {Clock.monotonic() - start}")
-    time_view(pyramid, raw, pyramid.size, is_cold: false)
-    time_view(pyramid, raw, pyramid.size, is_cold: true)
-    time_view(pyramid, raw, 2_047_999, is_cold: false)
+    for (size, is_cold) in [(pyramid.size, false), (pyramid.size, true), (2_047_999, false)] {
+      time_view("{width} columns of {size.with_commas()}", is_cold, () => {
+        pyramid.columns(0, size, width, (a, b) => raw[..b - a])
+      })
+
+      step = size / width
+      time_view("{width} steps of {step.with_commas()}", is_cold, () => {
+        pyramid.columns_by_step(0, width * step, step, (a, b) => raw[..b - a])
+      })
+    }
 
     var checksum = 0
     start = Clock.monotonic()
@@ -35,18 +42,16 @@ fn main() {
 }
 
 // Prints the median time. Before a cold view, other work pushes the pyramid out of the cache.
-fn time_view(pyramid: Pyramid, raw: [i16], size: Size, is_cold: Bool) {
+fn time_view(title: Str, is_cold: Bool, draw: fn() -> List<Column> fails ViewError) {
   var times = List<Duration>(), other = List.filled(if is_cold { 1 << 27 } else { 1 }, 0)
   for view in 0..views {
     for edit number in other { number += 1 }
     start = Clock.monotonic()
-    columns = pyramid.columns(0, size, width, (a, b) => raw[..b - a])
+    columns = draw()
     times.push(Clock.monotonic() - start)
     other[0] += columns[view].missing
   }
 
   (time, cache) = (times.sorted()[views / 2], if is_cold { "cold" } else { "warm" })
-  Console.print(
-    "  {width} columns of {size.with_commas()}, {cache}: {time} (checksum {other.sum()})"
-  )
+  Console.print("  {title}, {cache}: {time} (checksum {other.sum()})")
 }

@@ -33,4 +33,17 @@ fn main() {
     time = (Clock.monotonic() - start) / views
     Console.print("{width} columns of {size.with_commas()} readings: {time} (checksum {checksum})")
   }
+
+  for step in [400_000, 60_000, 1025, 1000, 50, 1] {
+    var checksum = 0
+    start = Clock.monotonic()
+    for view in 0..views {
+      from = (recording.size - width * step) / views * view
+      columns = pyramid.columns_by_step(from, from + width * step, step, (a, b) => raw[..b - a])
+      checksum += columns[view].extent?.high else panic("nothing is missing")
+    }
+
+    time = (Clock.monotonic() - start) / views
+    Console.print("{width} steps of {step.with_commas()}: {time} (checksum {checksum})")
+  }
 }
