@@ -16,6 +16,12 @@ fn main() {
     check_view(even, ragged, from, recording.spike_at + 1 + rng.below(reach), 1 + rng.below(4000))
   }
 
+  for step in [1, 7, 1000, 1023, 1024, 1025, 60_000, 3_600_000, Int.max_value()] {
+    reach = min(step, 300_000) * 1000
+    check_steps(ragged, recording.spike_at - reach, recording.spike_at + reach, step)
+  }
+
+  check_steps(even, 0, recording.size, 1000)
   check_while_growing()
   check_past_32_bits()
   check_longest_dropout()
@@ -54,6 +60,33 @@ fn check_view(pyramid: Pyramid, other: Pyramid, from: Int, to: Int, width: Int) 
 
   if columns.size != width or covered != to { panic("{view}: the columns end at {covered}") }
   if not columns.any(column => column.extent?.high == recording.spike) { panic("{view}: no spike") }
+}
+
+fn check_steps(pyramid: Pyramid, from: Int, to: Int, step: Int) {
+  var read_back = 0
+  columns = pyramid.columns_by_step(from, to, step, (a, b) => {
+    read_back += b - a
+    recording.read(a, b)
+  })
+
+  if read_back > 1024 * columns.size { panic("steps of {step}: read back {read_back}") }
+  check_boundaries(columns, from, to, step)
+  for column in columns {
+    if column != plain_scan(column.from, column.to) { panic("steps of {step}: {column} is wrong") }
+  }
+}
+
+fn check_boundaries(columns: [Column], from: Int, to: Int, step: Int) {
+  var covered = from
+  for column in columns {
+    if column.from != covered or column.to != min((covered / step + 1) * step, to) {
+      panic("steps of {step}: {column} is in the wrong place")
+    }
+
+    covered = column.to
+  }
+
+  if covered != to { panic("steps of {step}: the columns end at {covered}") }
 }
 
 fn plain_scan(from: Size, to: Size) -> Column {
@@ -133,6 +166,13 @@ fn check_longest_dropout() {
   if pyramid.columns(0, size, 1, no_reads) != [whole] {
     panic("the longest dropout's view is wrong")
   }
+
+  minutes = pyramid.columns_by_step(0, size, 60_000, no_reads)
+  check_boundaries(minutes, 0, size, 60_000)
+  if minutes.filter_map(minute => minute.extent?.high) != [4, 9]
+      or minutes.sum(minute => minute.missing) != 10_000_000_000 {
+    panic("the longest dropout's view by step is wrong")
+  }
 }
 
 // Each thousand positions has one dropout, which this returns.
@@ -152,6 +192,17 @@ fn check_a_million_dropouts() {
   pyramid.add(recording.read(pyramid.size, recording.size))
   if pyramid.dropouts(0, recording.size) != dropouts { panic("the million dropouts are wrong") }
   check_patchy_columns(pyramid, pyramid.columns(0, recording.size, 2000, no_reads))
+  for (size, step) in [
+    (recording.size, 60_001),
+    (5_000_000, 1025),
+    (5_000_000, 999),
+    (200_000, 1),
+  ] {
+    columns = pyramid.columns_by_step(77, size, step, read_between_dropouts)
+    check_boundaries(columns, 77, size, step)
+    check_patchy_columns(pyramid, columns)
+  }
+
   for shift in 3..30 {
     size = recording.size >> shift
     from = rng.below(recording.size - size)
