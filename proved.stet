@@ -183,3 +183,16 @@ pub fn any_view(
 
   pyramid.columns(from, to, width, (a, _) => replies.get(a) else fail Unreadable {})
 }
+
+// The same, for a view by step.
+pub fn any_view_by_step(
+  pyramid: Pyramid,
+  from: Int,
+  to: Int,
+  step: Int,
+  replies: [List<i16>],
+) -> List<Column> fails ViewError | Unreadable {
+  claim never panics
+
+  pyramid.columns_by_step(from, to, step, (a, _) => replies.get(a) else fail Unreadable {})
+}

@@ -15,7 +15,8 @@ import ./scans
 import ./steps { Steps }
 import ./sweeps
 import ./views {
-  are_exact, are_unmarked, covers, follows, is_exact, is_laid_out, is_ragged_end, reads_back,
+  are_exact, are_steps, are_unmarked, covers, follows, is_exact, is_laid_out, is_ragged_end,
+  reads_back,
 }
 
 part proofs/spikes
@@ -290,12 +291,68 @@ pub fn Pyramid.columns_by_step<E>(
   step: Int,
   read: fn(Size, Size) -> List<i16> fails E,
 ) -> List<Column> fails ViewError | E {
+  spec size = @size
+
+  claim terminates
+
+  // A bad request is refused, and any other is answered unless a read fails or is the wrong size.
+  claim if not (0 <= from <= to <= @size) {
+    fails ViewError.bad_range(from, to, size)
+  } else if step < 1 {
+    fails ViewError.bad_step(step)
+  } else {
+    succeeds or read_exactly failed _
+  }
+
+  claim if succeeds { read_exactly never failed }
+
+  // The columns cover the range, with one for each step that it touches.
+  claim if succeeds {
+    result.size == if from == to { 0 } else { (to - 1) / step - from / step + 1 }
+  }
+
+  claim if succeeds and from < to {
+    covers(result, from, to) and views.meet_at_multiples(result, step)
+  }
+
+  claim if succeeds and from < to { are_steps(result, Steps.new(from, to, step), result.size) }
+
+  // Each is what a plain scan would find, in the same two forms as for `columns`.
+  claim if succeeds and reads_were_true(@positions) { are_exact(result, @positions) }
+  claim if 0 <= from <= to <= @size and step >= 1 and reads_back(read, @positions) {
+    succeeds and are_exact(result, @positions)
+  }
+
+  // A missing position is never read back.
+  claim before read_exactly(a, b, _) { all_arrived(@positions, a, b) }
+
+  // Small steps are read back in large pieces, and a large one in at most two short ones. Each
+  // dropout adds at most one read.
+  claim before read_exactly(a, b, _) {
+    from <= a < b <= to and b - a <= if step < 1024 { 65_536 } else { 255 }
+  }
+
+  claim read_exactly.calls.size
+    <= if 0 <= from < to <= size and step >= 1 {
+      dropouts_starting(@positions, from, to)
+        + if step < 1024 {
+          1 + (to - from) / 63_488
+        } else {
+          2 * ((to - 1) / step - from / step + 1)
+        }
+    } else {
+      0
+    }
+
   @check_range(from, to)
   if step < 1 { fail ViewError.bad_step(step) }
   if from == to { return [] }
 
   steps = Steps.new(from, to, step)
-  if step < min_wide_step { @close_steps(steps, read) } else { @wide_steps(steps, read) }
+  columns = if step < min_wide_step { @close_steps(steps, read) } else { @wide_steps(steps, read) }
+
+  proof steps_cover_their_range(steps, columns)
+  columns
 }
 
 // Scans the raw readings, in pieces of as many columns as fit in one read.
@@ -304,12 +361,45 @@ fn Pyramid.close_steps<E>(
   steps: Steps,
   read: fn(Size, Size) -> List<i16> fails E,
 ) -> List<Column> fails ViewError | E {
-  require steps.step < min_wide_step
+  spec most_reads = 1
+    + (steps.to - steps.from) / (max_read - 2 * min_wide_step)
+    + dropouts_starting(@positions, steps.from, steps.to)
 
+  require steps.step < min_wide_step
+  proved require steps.to <= @size
+  claim if succeeds { read_exactly never failed } else { read_exactly failed _ }
+  claim if succeeds { are_steps(result, steps, steps.count()) }
+  claim if succeeds and reads_were_true(@positions) { are_exact(result, @positions) }
+  claim if reads_back(read, @positions) { succeeds and are_exact(result, @positions) }
+  claim terminates
+  claim read_exactly.calls.size <= most_reads
+  claim before read_exactly(a, b, _) {
+    steps.from <= a < b <= steps.to and b - a <= max_read and all_arrived(@positions, a, b)
+  }
+
+  proof @dropouts_around_steps(steps, 0, steps.count())
   var columns = List<Column>()
   columns.reserve_exact(steps.count())
   while columns.size < steps.count() {
-    spans = steps.columns(columns.size, min(columns.size + max_read / steps.step, steps.count()))
+    // The columns so far are right.
+    invariant columns.size <= steps.count() and are_steps(columns, steps, columns.size)
+    invariant read_exactly never failed
+    invariant if reads_were_true(@positions) { are_exact(columns, @positions) }
+    invariant if reads_back(read, @positions) { are_exact(columns, @positions) }
+
+    // Each piece but the last is within two steps of `max_read`.
+    invariant read_exactly.calls.size <= most_reads
+    invariant columns.size == steps.count()
+      or (
+        read_exactly.calls.size
+          - dropouts_starting(@positions, steps.from, steps.edge(columns.size))
+      ) * (max_read - 2 * min_wide_step) <= steps.edge(columns.size) - steps.from
+    decreases steps.count() - columns.size
+
+    end = min(columns.size + max_read / steps.step, steps.count())
+    proof @dropouts_around_steps(steps, columns.size, end)
+    proof piece_nearly_fills_a_read(steps, columns.size, end)
+    spans = steps.columns(columns.size, end)
     piece = Span { from: spans[0].from, to: end_of(spans) }
     columns.extend(@scan_columns(spans, @read_arrived(piece.from, piece.to, read), piece))
   }
@@ -323,14 +413,56 @@ fn Pyramid.wide_steps<E>(
   steps: Steps,
   read: fn(Size, Size) -> List<i16> fails E,
 ) -> List<Column> fails ViewError | E {
+  proved require steps.to <= @size
+  claim if succeeds { read_exactly never failed } else { read_exactly failed _ }
+  claim if succeeds { are_steps(result, steps, steps.count()) }
+  claim if succeeds and reads_were_true(@positions) { are_exact(result, @positions) }
+  claim if reads_back(read, @positions) { succeeds and are_exact(result, @positions) }
+  claim read_exactly.calls.size
+    <= 2 * steps.count() + dropouts_starting(@positions, steps.from, steps.to)
+  claim before read_exactly(a, b, _) {
+    steps.from <= a < b <= steps.to and b - a < bucket_size and all_arrived(@positions, a, b)
+  }
+
+  proof @dropouts_around_steps(steps, 0, steps.count())
+
   // Counting first brings the dropouts near each boundary into the cache, where the reads need
   // them.
   spans = steps.columns(0, steps.count())
-  totals = @missing.missing_before_each([steps.from] + spans.map(span => span.to))
+  missing = @count_missing_in_each(spans)
   var columns = List<Column>()
   columns.reserve_exact(spans.size)
-  for i, span in spans { columns.push(@column(span, totals[i + 1] - totals[i], read)) }
+  for i, span in spans {
+    invariant are_steps(columns, steps, i) and read_exactly never failed
+    invariant if reads_were_true(@positions) { are_exact(columns, @positions) }
+    invariant if reads_back(read, @positions) { are_exact(columns, @positions) }
+    invariant read_exactly.calls.size
+      <= 2 * i + dropouts_starting(@positions, steps.from, steps.edge(i))
+
+    proof @dropouts_around_steps(steps, i, i + 1)
+    columns.push(@column(span, missing[i], read))
+  }
+
   columns
+}
+
+// Each span has to start where the one before it ends.
+fn Pyramid.count_missing_in_each(self, spans: [Span]) -> List<Size> {
+  proved require spans.size > 0, every span in spans { span.from <= span.to <= @size }
+  proved require every i in 1..spans.size { spans[i].from == spans[i - 1].to }
+  claim result.size == spans.size
+  claim every i in 0..spans.size {
+    result[i] == missing_in(@positions, spans[i].from, spans[i].to)
+  }
+
+  totals = @missing.missing_before_each([spans[0].from] + spans.map(span => span.to))
+  prove every i in 0..spans.size {
+    totals[i + 1] - totals[i] == missing_in(@positions, spans[i].from, spans[i].to)
+  } by {
+    @missing.total_is_exact(@positions, spans[i].from, spans[i].to)
+  }
+
+  List.filled_by(spans.size, i => Size(totals[i + 1] - totals[i]))
 }
 
 // Returns the column for a span of any size, of whose positions `missing` are missing.
@@ -340,7 +472,19 @@ fn Pyramid.column<E>(
   missing: Size,
   read: fn(Size, Size) -> List<i16> fails E,
 ) -> Column fails ViewError | E {
+  proved require span.from < span.to <= @size, missing == missing_in(@positions, span.from, span.to)
+  claim if succeeds { read_exactly never failed } else { read_exactly failed _ }
+  claim if succeeds { result.from == span.from and result.to == span.to }
+  claim if succeeds and reads_were_true(@positions) { is_exact(result, @positions) }
+  claim if reads_back(read, @positions) { succeeds and is_exact(result, @positions) }
+  claim read_exactly.calls.size <= 2 + dropouts_starting(@positions, span.from, span.to)
+  claim before read_exactly(a, b, _) {
+    span.from <= a < b <= span.to and b - a < bucket_size and all_arrived(@positions, a, b)
+  }
+
   Span { from, to } = span
+  proof arrivals.dropouts_add_up(@positions, from, to)
+  proof { unfold extent_in(@positions, from, to) }
   if missing == to - from { return Column { from, to, extent: none, missing } }
 
   extent = if to - from < bucket_size {

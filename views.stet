@@ -5,6 +5,7 @@ import ./extents { Extent }
 import ./layout { Layout }
 import ./scans { scanned }
 import ./spikes { Column }
+import ./steps { Steps }
 
 // The columns go from one end of the range to the other, in order, and none is empty. Each starts
 // where the one before it ends, or if there are too few readings, may show the same one again.
@@ -19,6 +20,15 @@ pub spec fn covers(columns: [Column], from: Int, to: Int) -> Bool {
     and every i in 1..columns.size {
       columns[i].from == columns[i - 1].to
         or (is_crowded and columns[i].from == columns[i - 1].from)
+    }
+}
+
+// The columns meet only at multiples of the step, and none reaches across one.
+pub spec fn meet_at_multiples(columns: [Column], step: Int) -> Bool {
+  step >= 1
+    and (every column in columns { column.from / step == (column.to - 1) / step })
+    and every i in 1..columns.size {
+      columns[i].from == columns[i - 1].to and columns[i].from % step == 0
     }
 }
 
@@ -64,6 +74,13 @@ pub spec fn follows(layout: Layout, columns: [Column], before: [Column]) -> Bool
       columns[i].from == layout.edge(i)
         and columns[i].to == max(layout.edge(i + 1), layout.edge(i) + 1)
     }
+}
+
+// These are the first `count` columns of a view by step.
+pub spec fn are_steps(columns: [Column], steps: Steps, count: Int) -> Bool {
+  columns.size == count and every i in 0..columns.size {
+    columns[i].from == steps.edge(i) and columns[i].to == steps.edge(i + 1)
+  }
 }
 
 // `read` would return any run of readings that arrived. This only covers one that has no effects.

@@ -94,3 +94,48 @@ proof fn Pyramid.columns_share_the_missing(self, layout: Layout, columns: [Colum
     if @is_marked(columns[i], columns[i]) { @marked_column_is_exact(columns[i], columns[i]) }
   }
 }
+
+proof fn steps_cover_their_range(steps: Steps, columns: [Column]) {
+  require are_steps(columns, steps, steps.count())
+  claim covers(columns, steps.from, steps.to) and views.meet_at_multiples(columns, steps.step)
+
+  steps.edges_rise(0, columns.size)
+  prove every i in 0..columns.size {
+    steps.from <= columns[i].from < columns[i].to <= steps.to
+  } by {
+    steps.edges_rise(i, i + 1)
+  }
+
+  prove every i in 0..columns.size {
+    columns[i].from / steps.step == (columns[i].to - 1) / steps.step
+      and (i == 0 or columns[i].from % steps.step == 0)
+  } by {
+    steps.column_is_in_one_step(i)
+  }
+}
+
+proof fn Pyramid.dropouts_around_steps(self, steps: Steps, first: Int, end: Int) {
+  require steps.to <= @size, 0 <= first <= end <= steps.count()
+
+  (from, to) = (steps.edge(first), steps.edge(end))
+  claim steps.from <= from <= to <= steps.to
+  claim steps.edge(0) == steps.from and steps.edge(steps.count()) == steps.to
+  claim dropouts_starting(@positions, from, to) >= 0
+  claim dropouts_starting(@positions, to, steps.to) >= 0
+
+  steps.edges_rise(0, steps.count())
+  steps.edges_rise(first, end)
+  arrivals.dropouts_add_up(@positions, from, to)
+  arrivals.dropouts_add_up(@positions, to, steps.to)
+}
+
+proof fn piece_nearly_fills_a_read(steps: Steps, first: Int, end: Int) {
+  require steps.step < min_wide_step, 0 <= first < steps.count()
+  require end == min(first + max_read / steps.step, steps.count())
+
+  size = steps.edge(end) - steps.edge(first)
+  claim first < end and size <= max_read
+  claim end == steps.count() or size >= max_read - 2 * min_wide_step
+
+  steps.edges_rise(first, end)
+}

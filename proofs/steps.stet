@@ -1,0 +1,20 @@
+// The arithmetic behind the claims about a view by step.
+
+part of steps
+
+pub proof fn Steps.edges_rise(self, first: Int, last: Int) {
+  require 0 <= first <= last <= @count()
+
+  (from, to) = (@edge(first), @edge(last))
+  claim @from <= from and to <= @to
+  claim last - first <= to - from <= (last - first) * @step
+  claim if first == 0 { from == @from }
+  claim if last == @count() { to == @to } else { to - from > (last - first - 1) * @step }
+}
+
+pub proof fn Steps.column_is_in_one_step(self, index: Int) {
+  require 0 <= index < @count()
+  claim index == 0 or @edge(index) % @step == 0
+  claim @edge(index) / @step == @from / @step + index
+  claim (@edge(index + 1) - 1) / @step == @from / @step + index
+}
