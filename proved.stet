@@ -2,9 +2,10 @@
 // only here for its proofs, and the package's users can't import it.
 
 import ./arrivals { arrived }
-import ./layout { Layout }
+import ./layout { Layout, Span }
 import ./scans
 import ./spikes { Column, Pyramid, ViewError }
+import ./steps { Steps }
 import ./views
 
 part proofs/proved
@@ -163,6 +164,84 @@ pub fn view_with_spike(
     }
 
   view(positions, pieces, from, to, width)
+}
+
+// A view by step always succeeds too. Its columns cover the range, meet exactly at the multiples of
+// the step, and show what a plain scan would.
+pub fn view_by_step(
+  positions: [i16?],
+  pieces: [Piece],
+  from: Size,
+  to: Size,
+  step: Int,
+) -> List<Column> {
+  require from < to <= positions.size, step >= 1
+  proved require positions_of(pieces) == positions
+  claim never panics
+  claim succeeds and views.covers(result, from, to) and views.meet_at_multiples(result, step)
+  claim succeeds
+    and views.are_steps(result, Steps.new(from, to, step), (to - 1) / step - from / step + 1)
+  claim succeeds and every column in result { matches_a_scan(column, positions) }
+  claim succeeds and every column in result { is_honest(column, positions) }
+
+  // No spike can hide between the columns.
+  claim succeeds and every at in from..to {
+    any column in result { column.from <= at < column.to }
+  }
+
+  columns = feed(pieces).columns_by_step(from, to, step, (a, b) => readings_in(positions[a..b]))
+  prove every i in 0..columns.size {
+    matches_a_scan(columns[i], positions) and is_honest(columns[i], positions)
+  } by {
+    exact_column_is_honest(columns[i], positions)
+  }
+
+  columns
+}
+
+// Draws a view by step, and then another of any range, once the recording has grown by any amount.
+// Each whole step of the first that's still in view is in the second, just as it was.
+pub fn columns_hold_still(
+  positions: [i16?],
+  pieces: [Piece],
+  range: Span,
+  grown: [i16?],
+  grown_pieces: [Piece],
+  panned: Span,
+  step: Int,
+) -> (List<Column>, List<Column>) {
+  require range.from < range.to <= positions.size, panned.from < panned.to <= grown.size, step >= 1
+  proved require positions.size <= grown.size, grown[..positions.size] == positions
+  proved require positions_of(pieces) == positions, positions_of(grown_pieces) == grown
+  claim succeeds and every column in result.0 {
+    if is_a_step_within(column, step, panned) { result.1.has(column) }
+  }
+
+  // If the range didn't move, even the columns that were cut to it are the same. The two recordings
+  // were fed in any pieces, so those make no difference either.
+  claim succeeds and if panned == range { result.0 == result.1 }
+
+  earlier = view_by_step(positions, pieces, range.from, range.to, step)
+  later = view_by_step(grown, grown_pieces, panned.from, panned.to, step)
+  prove every i in 0..earlier.size {
+    if is_a_step_within(earlier[i], step, panned) { later.has(earlier[i]) }
+  } by {
+    Steps.new(panned.from, panned.to, step).whole_step_is_a_column(earlier[i].from)
+    j = earlier[i].from / step - panned.from / step
+    scan_ignores_what_follows(earlier[i], positions, later[j], grown)
+  }
+
+  prove every i in 0..earlier.size {
+    if panned == range { earlier[i] == later[i] }
+  } by {
+    scan_ignores_what_follows(earlier[i], positions, later[i], grown)
+  }
+
+  (earlier, later)
+}
+
+pub spec fn is_a_step_within(column: Column, step: Int, range: Span) -> Bool {
+  column.to - column.from == step and range.from <= column.from and column.to <= range.to
 }
 
 pub data Unreadable {}

@@ -59,3 +59,12 @@ proof fn next_dropout_is_covered(
   prove arrivals.is_in_any(one, one[next].from) and positions[one[next].from] is none
   prove not arrivals.is_in_any(other, other[next].to)
 }
+
+proof fn scan_ignores_what_follows(one: Column, positions: [i16?], other: Column, grown: [i16?]) {
+  require positions.size <= grown.size <= 1 << 48, grown[..positions.size] == positions
+  require matches_a_scan(one, positions), matches_a_scan(other, grown)
+  require one.from == other.from, one.to == other.to
+  claim one == other
+
+  prove grown[one.from..one.to] == positions[one.from..one.to]
+}

@@ -18,3 +18,11 @@ pub proof fn Steps.column_is_in_one_step(self, index: Int) {
   claim @edge(index) / @step == @from / @step + index
   claim (@edge(index + 1) - 1) / @step == @from / @step + index
 }
+
+// A whole step that's in the range is one of its columns.
+pub proof fn Steps.whole_step_is_a_column(self, start: Int) {
+  require @from <= start, start + @step <= @to, start / @step == (start + @step - 1) / @step
+
+  index = start / @step - @from / @step
+  claim 0 <= index < @count() and @edge(index) == start and @edge(index + 1) == start + @step
+}
