@@ -233,8 +233,6 @@ pub fn columns_hold_still(
 
   prove every i in 0..earlier.size {
     if panned == range { earlier[i] == later[i] }
-  } by {
-    scan_ignores_what_follows(earlier[i], positions, later[i], grown)
   }
 
   (earlier, later)

@@ -433,9 +433,12 @@ fn Pyramid.wide_steps<E>(
   var columns = List<Column>()
   columns.reserve_exact(spans.size)
   for i, span in spans {
+    // The columns so far are right.
     invariant are_steps(columns, steps, i) and read_exactly never failed
     invariant if reads_were_true(@positions) { are_exact(columns, @positions) }
     invariant if reads_back(read, @positions) { are_exact(columns, @positions) }
+
+    // Each has read only at its two ends.
     invariant read_exactly.calls.size
       <= 2 * i + dropouts_starting(@positions, steps.from, steps.edge(i))
 

@@ -37,13 +37,7 @@ pub fn Steps.columns(self, first: Size, end: Size) -> List<Span> {
     result[i].from == @edge(first + i) and result[i].to == @edge(first + i + 1)
   }
 
-  claim every i in 0..result.size {
-    @edge(first) <= result[i].from < result[i].to <= @edge(end)
-  } by {
-    @edges_rise(first, first + i)
-    @edges_rise(first + i, first + i + 1)
-    @edges_rise(first + i + 1, end)
-  }
+  claim every i in 0..result.size { @edge(first) <= result[i].from < result[i].to <= @edge(end) }
 
   List.filled_by(end - first, i => @column(first + i))
 }

@@ -65,6 +65,4 @@ proof fn scan_ignores_what_follows(one: Column, positions: [i16?], other: Column
   require matches_a_scan(one, positions), matches_a_scan(other, grown)
   require one.from == other.from, one.to == other.to
   claim one == other
-
-  prove grown[one.from..one.to] == positions[one.from..one.to]
 }

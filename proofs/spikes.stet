@@ -100,18 +100,7 @@ proof fn steps_cover_their_range(steps: Steps, columns: [Column]) {
   claim covers(columns, steps.from, steps.to) and views.meet_at_multiples(columns, steps.step)
 
   steps.edges_rise(0, columns.size)
-  prove every i in 0..columns.size {
-    steps.from <= columns[i].from < columns[i].to <= steps.to
-  } by {
-    steps.edges_rise(i, i + 1)
-  }
-
-  prove every i in 0..columns.size {
-    columns[i].from / steps.step == (columns[i].to - 1) / steps.step
-      and (i == 0 or columns[i].from % steps.step == 0)
-  } by {
-    steps.column_is_in_one_step(i)
-  }
+  prove every i in 0..columns.size { steps.from <= columns[i].from < columns[i].to <= steps.to }
 }
 
 proof fn Pyramid.dropouts_around_steps(self, steps: Steps, first: Int, end: Int) {
@@ -122,11 +111,6 @@ proof fn Pyramid.dropouts_around_steps(self, steps: Steps, first: Int, end: Int)
   claim steps.edge(0) == steps.from and steps.edge(steps.count()) == steps.to
   claim dropouts_starting(@positions, from, to) >= 0
   claim dropouts_starting(@positions, to, steps.to) >= 0
-
-  steps.edges_rise(0, steps.count())
-  steps.edges_rise(first, end)
-  arrivals.dropouts_add_up(@positions, from, to)
-  arrivals.dropouts_add_up(@positions, to, steps.to)
 }
 
 proof fn piece_nearly_fills_a_read(steps: Steps, first: Int, end: Int) {
@@ -136,6 +120,4 @@ proof fn piece_nearly_fills_a_read(steps: Steps, first: Int, end: Int) {
   size = steps.edge(end) - steps.edge(first)
   claim first < end and size <= max_read
   claim end == steps.count() or size >= max_read - 2 * min_wide_step
-
-  steps.edges_rise(first, end)
 }

@@ -12,13 +12,6 @@ pub proof fn Steps.edges_rise(self, first: Int, last: Int) {
   claim if last == @count() { to == @to } else { to - from > (last - first - 1) * @step }
 }
 
-pub proof fn Steps.column_is_in_one_step(self, index: Int) {
-  require 0 <= index < @count()
-  claim index == 0 or @edge(index) % @step == 0
-  claim @edge(index) / @step == @from / @step + index
-  claim (@edge(index + 1) - 1) / @step == @from / @step + index
-}
-
 // A whole step that's in the range is one of its columns.
 pub proof fn Steps.whole_step_is_a_column(self, start: Int) {
   require @from <= start, start + @step <= @to, start / @step == (start + @step - 1) / @step
