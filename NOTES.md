@@ -2,6 +2,7 @@
 
 ## Open questions
 - In a view by step, should the first and last columns be whole steps when the range starts or ends inside one? The ticket asks for a column for each step that the range touches, and has no such case. They're cut to the range, since rule 2 allows nothing from outside it. So those two change as you pan, unless you round the range to the step.
+- Does the limit of two milliseconds, below, cover a view by step too? That view has to read back at each boundary. It takes about 1.5 ms, but about 3 ms if nothing is in the cache.
 
 ## Rules that must always hold
 1. A missing reading never shows as a value, and never hides one: a column's low, high and missing count are exactly what a plain scan of its positions would find.

@@ -1,6 +1,6 @@
 # spikes
 
-A Stet package that builds a pyramid of lows and highs, so that a chart can zoom through a billion 16-bit readings without losing a spike. Feed it the readings in chunks, then ask for a range and a width, and you get a low and a high for each screen column. Readings that never arrived show as dropouts, and not as values.
+A Stet package that builds a pyramid of lows and highs, so that a chart can zoom through a billion 16-bit readings without losing a spike. Feed it the readings in chunks, then ask for a range and a width, and you get a low and a high for each screen column. Give a step in place of the width, and the columns hold still as you pan. Readings that never arrived show as dropouts, and not as values.
 
 Add it to your project with `stet add PATH/TO/THIS/FOLDER charts/spikes`, and then:
 
@@ -36,14 +36,56 @@ fn main() {
 | `add_missing(count)` | Says that the next `count` readings are missing. A count below 0 or above 10,000,000,000 fails with `BadCount`, and changes nothing. |
 | `size` | How many positions there are, counting those that are missing. |
 | `columns(from, to, width, read)` | Returns `width` columns for the positions `from..to`, which leaves out `to`. An empty range has no columns. |
+| `columns_by_step(from, to, step, read)` | Returns a column for each `step` positions of the recording that `from..to` touches. An empty range has no columns. |
 | `count_missing(from, to)` | Returns how many of those positions are missing. |
 | `dropouts(from, to)` | Returns the dropouts among them, in order and cut to the range. Each has a `from` and a `to`. |
 
 Each column has its own `from` and `to`, a count of the positions that are `missing`, and an `extent`. That holds the `low` and `high` of its readings that arrived, and is `none` if none did.
 
-`columns` fails with a `ViewError` if the range runs backward or outside the readings, if the width is less than 1, or if `read` returns the wrong number of readings. If `read` itself fails, as reading a file may, you get that failure. `count_missing` and `dropouts` refuse a bad range in the same way, and read nothing back.
+A view fails with a `ViewError` if the range runs backward or outside the readings, if the width or the step is less than 1, or if `read` returns the wrong number of readings. If `read` itself fails, as reading a file may, you get that failure. `count_missing` and `dropouts` refuse a bad range in the same way, and read nothing back.
 
-The width has no upper limit. A column takes 32 bytes, and a width that's too large for memory stops the program. So if it comes from outside, as in a request to a server, limit it yourself.
+The number of columns has no upper limit. Each takes 32 bytes, and a view that's too large for memory stops the program: a billion positions with a step of 1 would need 32 GB. So if a width, or a range and a step, comes from outside, as in a request to a server, limit it yourself.
+
+## Columns that hold still
+In a view by width, each pan moves the places where the columns meet. In a view by step, they meet exactly at the multiples of your step, counted from position 0, with missing positions counted too. So a step that stays wholly in view keeps the same column as you pan, or add to the recording.
+
+```stet
+import charts/spikes { Pyramid }
+
+fn main() {
+  var readings = List.filled(1_000_000, i16(0))
+  readings[654_321] = 900
+
+  var pyramid = Pyramid.new()
+  pyramid.add(readings)
+
+  // With 1,000 readings a second, this draws three minutes, and then pans by one second.
+  minute = 60_000
+  for start in [540_000, 541_000] {
+    Console.print("from {start}")
+    end = start + 3 * minute
+    for column in pyramid.columns_by_step(start, end, minute, (from, to) => readings[from..to]) {
+      extent = column.extent else continue
+      Console.print("  {column.from}..{column.to}: {extent.low} to {extent.high}")
+    }
+  }
+}
+```
+```text
+from 540000
+  540000..600000: 0 to 0
+  600000..660000: 0 to 900
+  660000..720000: 0 to 0
+from 541000
+  541000..600000: 0 to 0
+  600000..660000: 0 to 900
+  660000..720000: 0 to 0
+  720000..721000: 0 to 0
+```
+
+A view shows nothing from outside its range, so **the first and last columns are cut to the range,** and those two can change as you pan. To get whole steps there too, round `from` down and `to` up to a multiple of the step, but not past `size`.
+
+If your code has a `match` on every case of `ViewError`, from before there were steps, give it an arm for `:bad_step`.
 
 ## Dropouts
 Missing readings take up positions, so later ones keep their place in time. Dropouts that touch are one. `read` is never asked for a missing position, but its positions count the missing ones. If you store only what arrived, `count_missing` finds your place:
@@ -87,11 +129,13 @@ dropout 10..11
 ## How it works
 The lowest level has a low and a high for each 256 readings, and each level above it has one for each 16 buckets of the level below. The pyramid keeps no raw readings, so **`read(from, to)` has to return the same readings that you added.** Only their count is checked. It's asked for at most 65,536 at once, and never for any outside the view.
 
-| Positions in a column | Where the columns meet | What's read back |
+| Positions in a column, by width | Where the columns meet | What's read back |
 |-|-|-|
 | 1,024 or more | At the edge of a bucket, within an eighth of a column of even spacing | Up to 255 readings at each end of the range, and none for the whole recording |
 | From 1 to just under 1,024 | Evenly, to the nearest position below | The range |
 | Fewer than 1 | Each column shows the one position under its left edge, so neighbors repeat | The range |
+
+A view by step never moves a boundary. With a step under 1,024, it reads its range back. With a larger one, it reads up to 255 readings at each end of each column, even for the whole recording. So it may call `read` twice for each column, which matters if your `read` is slow to start. An end that's at a multiple of 256 needs no read, unless its column is cut to fewer than 256 positions.
 
 Dropouts don't move the columns, but each may split a read in two. A dropout takes the buckets that so many readings would, plus 24 bytes in a sorted list, where a count takes two binary searches. So each report of 10,000,000,000 takes about 165 MB.
 
@@ -120,6 +164,7 @@ These are from bench/main.stet, which adds one chunk over and over, and reads ba
 | The same, in chunks of 65,536 | 35 ms |
 | 2,000 columns of nearly a billion readings | 0.01 ms |
 | 2,000 columns of 2 million readings, the most that's read raw | 0.2 ms |
+| 2,000 steps of 1,000, or of 60,000 | 0.3 ms |
 
 These are from bench/dropouts.stet, with a million dropouts in a billion positions.
 
@@ -127,23 +172,26 @@ These are from bench/dropouts.stet, with a million dropouts in a billion positio
 |-|-|
 | 2,000 columns of the whole | 0.2 ms, or 0.5 ms if nothing is in the cache |
 | 2,000 columns of 2 million positions, in about 2,000 reads | 1 ms |
+| 2,000 steps of the whole, in about 4,000 reads | 1.5 ms, or 3 ms if nothing is in the cache |
 | Counting what's missing in a random range | 0.001 ms |
 
 ## What's proved, and what's tested
 These are proved of the code that runs, vector loops included, for every recording, every way of cutting it into pieces and every view:
 - **Each column's low, high and missing count are exactly what a plain scan of its positions would find,** if `read` returns the readings that were added. So it shows only values that were read there, hides none, and has no extent just when nothing arrived.
-- **The columns cover the range,** in order, with no gap and nothing from outside it. None is empty, and they overlap only if there are more of them than positions. Each starts within an eighth of a column of even spacing, rounded down to a whole position. Where they meet depends only on the range and the width.
+- **The columns cover the range,** in order, with no gap and nothing from outside it. None is empty, and they overlap only if there are more of them than positions. In a view by width, each starts within an eighth of a column of even spacing, rounded down to a whole position. Where they meet depends only on the range, and the width or the step.
+- **In a view by step, the columns meet exactly at the multiples of the step,** and there's one for each step that the range touches.
+- **With the same step, panning or adding to the recording never changes the column of a step that stays wholly in view.**
 - **A lone spike shows at every zoom,** in the columns that cover it and in no others.
 - **How the readings and the dropouts were cut into pieces never changes an answer.**
 - **A view never reads back a missing position.**
 - `count_missing` is exact. `dropouts` has a range's missing positions and no others, in order, and no two of them touch. Both refuse a bad range, and answer any other.
 - `add_missing` takes any count from 0 to 10,000,000,000. It refuses any other, and then changes nothing.
-- A bad range or width is refused. Any other view succeeds, unless a read fails or has the wrong count, and then the view fails.
-- A view reads back nothing outside its range, and at most 65,536 readings at once. With 1,024 or more positions to a column, it reads only among its first and last 255, in at most two reads, and reads nothing for the whole recording. A closer one makes at most one read, plus one for each 64,512 positions of its range. Either may make one more for each dropout that starts in its range.
+- A bad range, width or step is refused. Any other view succeeds, unless a read fails or has the wrong count, and then the view fails.
+- A view reads back nothing outside its range, and at most 65,536 readings at once. With 1,024 or more positions to a column, a view by width reads only among its first and last 255, in at most two reads, and reads nothing for the whole recording. A closer one makes at most one read, plus one for each 64,512 positions of its range. A view with a step of 1,024 or more makes at most two reads for each column, and none is of more than 255 readings. With a smaller step it makes at most one, plus one for each 63,488 positions. Any view may make one more for each dropout that starts in its range.
 - After every `add` or `add_missing`, the lowest level summarizes the readings that arrived, and each other level summarizes the one below, as far as it has got. The upper levels catch up once in 1,048,576 positions.
-- `add`, `add_missing`, `count_missing`, `dropouts` and `columns` always end, and don't panic, even on a bad request, unless your `read` doesn't end or panics.
+- `add`, `add_missing`, `count_missing`, `dropouts`, `columns` and `columns_by_step` always end, and don't panic, even on a bad request, unless your `read` doesn't end or panics.
 
-The claims are on `Pyramid` in spikes.stet, in terms that scans.stet, arrivals.stet and views.stet define. proved.stet states the first four for a recording that's in memory, by making the real calls.
+The claims are on `Pyramid` in spikes.stet, in terms that scans.stet, arrivals.stet and views.stet define. proved.stet states the first six for a recording that's in memory, by making the real calls.
 
 Where the proofs stop:
 - **Nothing checks that `read` returns the right readings.** If it returns the right number of wrong ones, you get wrong columns. So if your file changes after it's added, a spike can vanish as you zoom in.
@@ -154,12 +202,14 @@ Where the proofs stop:
 
 Only tested:
 - An optimized build matches a plain scan on a billion readings, with no dropouts and with a million, and on a recording that's viewed while it grows. Its positions don't wrap past 32 bits, and it takes a dropout of 10,000,000,000.
+- A view reads back at most about 1,024 readings for each column, in all.
+- A large step needs no read at a multiple of 256.
 - The demo stays under 64 MB.
-- A wide view uses the largest buckets that fit four to a column, and its fast loop does make columns. Only speed and the exact boundaries depend on that.
+- A wide view by width uses the largest buckets that fit four to a column, and its fast loop does make columns. Only speed and the exact boundaries depend on that.
 - A failure of your `read` comes back as it was, and each error's text says what was wrong.
 
 The times above, and the other figures for memory, are measured by hand, and nothing checks them.
 
-The range, the width and the size of each read are checked on every call.
+The range, the width, the step and the size of each read are checked on every call.
 
 `stet add` checks some of these proofs, which takes about three minutes the first time. A release takes about a minute more, the first time and when you change your `read`. `stet add` also says that one loop may not terminate, but that loop is proved to end.
