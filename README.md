@@ -176,36 +176,43 @@ These are from bench/dropouts.stet, with a million dropouts in a billion positio
 | Counting what's missing in a random range | 0.001 ms |
 
 ## What's proved, and what's tested
-These are proved of the code that runs, vector loops included, for every recording, every way of cutting it into pieces and every view:
-- **Each column's low, high and missing count are exactly what a plain scan of its positions would find,** if `read` returns the readings that were added. So it shows only values that were read there, hides none, and has no extent just when nothing arrived.
-- **The columns cover the range,** in order, with no gap and nothing from outside it. None is empty, and they overlap only if there are more of them than positions. In a view by width, each starts within an eighth of a column of even spacing, rounded down to a whole position. Where they meet depends only on the range, and the width or the step.
+These are proved of the code that runs, vector loops included, for every recording and every view. Those about a column's low and high assume that `read` returns the readings that were added.
+- **Each column's low, high and missing count are exactly what a plain scan of its positions would find.** It has no extent only if nothing arrived there.
+- **The columns cover the range,** in order, with no gap and nothing from outside it. None is empty, and they overlap only if there are more of them than positions. Where they meet depends only on the range, and the width or the step. In a view by width, each starts within an eighth of a column of even spacing, rounded down to a whole position.
 - **In a view by step, the columns meet exactly at the multiples of the step,** and there's one for each step that the range touches.
-- **With the same step, panning or adding to the recording never changes the column of a step that stays wholly in view.**
+- **With the same step, panning or adding to the recording never changes the column of a step that stays wholly in view.** The first and last columns can change, if they show only part of a step.
 - **A lone spike shows at every zoom,** in the columns that cover it and in no others.
 - **How the readings and the dropouts were cut into pieces never changes an answer.**
-- **A view never reads back a missing position.**
+- **A view never reads back a missing position,** or one outside its range, or more than 65,536 at once.
+- A view makes no more reads than the table below says, plus one for each dropout that starts in its range.
+- A bad range, width or step is refused. Any other view succeeds, unless a read fails or has the wrong count, and then the view fails.
 - `count_missing` is exact. `dropouts` has a range's missing positions and no others, in order, and no two of them touch. Both refuse a bad range, and answer any other.
 - `add_missing` takes any count from 0 to 10,000,000,000. It refuses any other, and then changes nothing.
-- A bad range, width or step is refused. Any other view succeeds, unless a read fails or has the wrong count, and then the view fails.
-- A view reads back nothing outside its range, and at most 65,536 readings at once. With 1,024 or more positions to a column, a view by width reads only among its first and last 255, in at most two reads, and reads nothing for the whole recording. A closer one makes at most one read, plus one for each 64,512 positions of its range. A view with a step of 1,024 or more makes at most two reads for each column, and none is of more than 255 readings. With a smaller step it makes at most one, plus one for each 63,488 positions. Any view may make one more for each dropout that starts in its range.
-- After every `add` or `add_missing`, the lowest level summarizes the readings that arrived, and each other level summarizes the one below, as far as it has got. The upper levels catch up once in 1,048,576 positions.
+- After every `add` or `add_missing`, the pyramid's lowest level summarizes the readings that arrived. Each other level summarizes the one below, and catches up with it once in 1,048,576 positions.
 - `add`, `add_missing`, `count_missing`, `dropouts`, `columns` and `columns_by_step` always end, and don't panic, even on a bad request, unless your `read` doesn't end or panics.
+
+| View | The most reads that it makes |
+|-|-|
+| By width, with 1,024 or more positions to a column | Two, among the range's first and last 255 positions. For the whole recording it makes none, even with dropouts |
+| By width, with fewer | One, plus one for each 64,512 positions of the range |
+| By a step of 1,024 or more | Two for each column, of at most 255 readings each |
+| By a smaller step | One, plus one for each 63,488 positions of the range |
 
 The claims are on `Pyramid` in spikes.stet, in terms that scans.stet, arrivals.stet and views.stet define. proved.stet states the first six for a recording that's in memory, by making the real calls.
 
 Where the proofs stop:
 - **Nothing checks that `read` returns the right readings.** If it returns the right number of wrong ones, you get wrong columns. So if your file changes after it's added, a spike can vanish as you zoom in.
-- The claims about reads are about a small helper, `read_exactly`. Nothing proves that `read` is only called through it, once for each of its calls.
-- Some things are proved only for a `read` that has no effects: that the helper passes on what `read` returns, that it fails if `read` fails or has the wrong count, and that a view reaches no `panic`. For any other `read`, such as one from a file, they're left to tests, whose `read` counts its calls. Indexes and arithmetic are proved safe for any `read`.
-- Running out of memory isn't covered.
+- **The rules about reads are proved up to the one small helper that calls your `read`,** which is `read_exactly`. It's only tested that your `read` gets just the requests that the helper does.
+- **If your `read` has effects, as reading a file does, three more things are only tested:** that the helper passes on the readings unchanged, that it fails just when `read` fails or has the wrong count, and that a view reaches no `panic`. The tests use a `read` that counts its calls. Indexes and arithmetic are proved safe for any `read`.
+- Running out of memory isn't covered, and one view with too many columns can stop the program that way.
 - The proofs trust the compiler's vector instructions, and that sharing a loop among the cores gives a plain loop's result.
 
 Only tested:
 - An optimized build matches a plain scan on a billion readings, with no dropouts and with a million, and on a recording that's viewed while it grows. Its positions don't wrap past 32 bits, and it takes a dropout of 10,000,000,000.
 - A view reads back at most about 1,024 readings for each column, in all.
-- A large step needs no read at a multiple of 256.
+- With a step of 1,024 or more, columns that meet at a multiple of 256 need no read there, unless one is cut to fewer than 256 positions.
 - The demo stays under 64 MB.
-- A wide view by width uses the largest buckets that fit four to a column, and its fast loop does make columns. Only speed and the exact boundaries depend on that.
+- A wide view by width takes its fast path, with the largest buckets that fit four to a column. Only speed and the exact boundaries depend on that.
 - A failure of your `read` comes back as it was, and each error's text says what was wrong.
 
 The times above, and the other figures for memory, are measured by hand, and nothing checks them.
