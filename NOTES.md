@@ -1,8 +1,7 @@
 # Notes
 
 ## Open questions
-- In a view by step, should the first and last columns be whole steps when the range starts or ends inside one? The ticket asks for a column for each step that the range touches, and has no such case. They're cut to the range, since rule 2 allows nothing from outside it. So those two change as you pan, unless you round the range to the step.
-- Does the limit of two milliseconds, below, cover a view by step too? That view has to read back at each boundary. It takes about 1.5 ms, but about 3 ms if nothing is in the cache.
+None.
 
 ## Rules that must always hold
 1. A missing reading never shows as a value, and never hides one: a column's low, high and missing count are exactly what a plain scan of its positions would find.
@@ -13,7 +12,7 @@
 6. A bad request, or a read that fails or has the wrong count, fails the view. I never get a guess.
 7. I'm never asked to read back a position that I said was missing.
 8. In a view by step, the columns meet exactly at the multiples of my step.
-9. With the same step, panning or adding to the recording never changes a column that stays wholly in view.
+9. With the same step, panning or adding to the recording never changes the column of a whole step that stays in view.
 
 ## Other rules
 - Readings are signed, as `i16`. No value is set aside to mean missing.
@@ -21,13 +20,15 @@
 - A range past the end is refused, and an empty one has no columns.
 - The width has no upper limit. One of less than 1 is refused even if the range is empty.
 - A view by step has one column for each step that its range touches. Steps are counted from position 0, with missing positions counted too.
+- The first and last columns of a view by step are cut to the range. Only a whole step is promised to hold still.
 - The step has no upper limit, and nor has the number of columns that it makes. A step of less than 1 is refused even if the range is empty. If the range is bad too, that's the error.
 - A close view may read its whole range back.
-- Reading back the same readings is the caller's duty, and only their count is checked.
+- Reading back the same readings is the caller's duty, even if their file changes. Only their count is checked.
 - Missing readings take up positions, in the size and in a read. Dropouts that touch are one, and a count of 0 does nothing.
 - A report of fewer than 0 or more than 10,000,000,000 missing is refused, and changes nothing.
 - Columns meet where they would with nothing missing. One in which nothing arrived has no low and no high.
 - A dropout may split a read in two. A wide view by width of the whole recording reads nothing. One by step may read around each place where its columns meet.
 - The missing count and the dropouts of a range read nothing back, and a bad range is refused as it is for a view. The dropouts come in order, cut to the range.
 - A dropout may take the memory that so many readings would, plus a few dozen bytes.
-- With a million dropouts in a billion positions, 2,000 columns of the whole take at most two milliseconds. A count doesn't slow down in step with the number of dropouts.
+- Very many short dropouts keep their cost in reads and in memory. README.md has to warn of it, with a figure for each.
+- With a million dropouts in a billion positions, a view by width of the whole, in 2,000 columns, takes at most two milliseconds. A view by step has no such limit. A count doesn't slow down in step with the number of dropouts.

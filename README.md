@@ -124,6 +124,8 @@ dropout 3..7
 dropout 10..11
 ```
 
+**Very many short dropouts are costly, in reads and in memory,** since each one splits a read and takes 24 bytes. With one position in a hundred missing, one close view of 2,000 columns made 20,510 reads, and a billion positions took 251 MB, where they take 17 MB with none missing.
+
 **If your code has `column.low` and `column.high`,** from before there were dropouts, write `if column.extent is some(extent)` as above, and use `extent.low` and `extent.high`. In a loop, `extent = column.extent else continue` skips a column that has nothing to draw.
 
 ## How it works

@@ -594,6 +594,13 @@ test "a step that's partly in view shows nothing from outside the range" {
     == [blank(2, 4), column(4, 8, -3, -3, 3), column(8, 9, 7, 7, 0)]
 }
 
+test "a pan can change a column that's cut to the range, but not a whole step" {
+  pyramid = pyramid_of_positions(two_dropouts)
+  whole = column(4, 8, -3, -3, 3)
+  expect checked_steps(pyramid, two_dropouts, 1, 10, 4)[..2] == [column(1, 4, 900, 900, 2), whole]
+  expect checked_steps(pyramid, two_dropouts, 0, 9, 4)[..2] == [column(0, 4, 5, 900, 2), whole]
+}
+
 test "adding to the recording leaves the steps in view as they were" {
   var pyramid = pyramid_of_positions(two_dropouts)
   more: List<i16?> = [none, 20, -20, 1]
