@@ -742,3 +742,35 @@ test "small steps are read in large pieces, and large ones only where they split
   expect reads_by_step(0, 300_000, 200_000) == [(199_936, 200_000), (200_000, 200_192)]
   expect reads_by_step(0, 300_000, 1024) == []
 }
+
+// No read is needed to refuse a view, so these use one that always fails.
+test "a width of more than ten million is refused" {
+  pyramid = pyramid_of([5, 900, -3])
+  for width in [10_000_001, 100_000_000_000, Int.max_value()] {
+    expect pyramid.columns(0, 3, width, unplugged) fails e
+      and "{e}" == "too many columns: a view can have at most 10000000, and this would have {width}"
+  }
+}
+
+test "a range that touches more than ten million steps is refused" {
+  var pyramid = pyramid_of([4, 4])
+  pyramid.add_missing(20_000_000)
+
+  // The second is only as long as ten million steps, but both of its ends cut one.
+  for (from, to, step) in [(0, 10_000_001, 1), (1, 20_000_001, 2)] {
+    expect pyramid.columns_by_step(from, to, step, unplugged) fails e
+      and "{e}"
+        == "too many columns: a view can have at most 10000000, and this would have 10000001"
+  }
+}
+
+test "the other refusals come before too many columns, and an empty range has none at any width" {
+  var pyramid = pyramid_of([5, 900, -3])
+  expect pyramid.columns(2, 2, 100_000_000_000, unplugged) == []
+  expect pyramid.columns(0, 4, 100_000_000_000, unplugged) fails ViewError.bad_range(0, 4, 3)
+
+  pyramid.add_missing(20_000_000)
+  size = pyramid.size
+  expect pyramid.columns_by_step(0, size, 0, unplugged) fails ViewError.bad_step(0)
+  expect pyramid.columns_by_step(-1, size, 1, unplugged) fails ViewError.bad_range(-1, size, size)
+}
