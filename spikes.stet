@@ -16,7 +16,7 @@ import ./steps { Steps }
 import ./sweeps
 import ./views {
   are_exact, are_steps, are_unmarked, covers, follows, is_exact, is_laid_out, is_ragged_end,
-  reads_back,
+  reads_back, steps_touched,
 }
 
 part proofs/spikes
@@ -235,6 +235,10 @@ pub fn Pyramid.columns<E>(
 
   claim if succeeds { read_exactly never failed }
 
+  // No view is large enough to use up memory, and one that would be reads nothing back.
+  claim if succeeds { result.size <= 10_000_000 }
+  claim if width > 10_000_000 { read_exactly never called }
+
   // The columns cover the range, and where they meet depends on nothing but the request.
   claim if succeeds {
     result.size == if from == to { 0 } else { width }
@@ -306,11 +310,12 @@ pub fn Pyramid.columns_by_step<E>(
 
   claim if succeeds { read_exactly never failed }
 
-  // The columns cover the range, with one for each step that it touches.
-  claim if succeeds {
-    result.size == if from == to { 0 } else { (to - 1) / step - from / step + 1 }
-  }
+  // No view is large enough to use up memory, and one that would be reads nothing back.
+  claim if succeeds { result.size <= 10_000_000 }
+  claim if step >= 1 and steps_touched(from, to, step) > 10_000_000 { read_exactly never called }
 
+  // The columns cover the range, with one for each step that it touches.
+  claim if succeeds { result.size == steps_touched(from, to, step) }
   claim if succeeds and from < to {
     covers(result, from, to) and views.meet_at_multiples(result, step)
   }
@@ -335,11 +340,7 @@ pub fn Pyramid.columns_by_step<E>(
   claim read_exactly.calls.size
     <= if 0 <= from < to <= size and step >= 1 {
       dropouts_starting(@positions, from, to)
-        + if step < 1024 {
-          1 + (to - from) / 63_488
-        } else {
-          2 * ((to - 1) / step - from / step + 1)
-        }
+        + if step < 1024 { 1 + (to - from) / 63_488 } else { 2 * steps_touched(from, to, step) }
     } else {
       0
     }

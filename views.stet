@@ -23,6 +23,13 @@ pub spec fn covers(columns: [Column], from: Int, to: Int) -> Bool {
     }
 }
 
+// How many steps have a position in from..to.
+pub spec fn steps_touched(from: Int, to: Int, step: Int) -> Int {
+  require step >= 1
+
+  if from >= to { 0 } else { (to - 1) / step - from / step + 1 }
+}
+
 // The columns meet only at multiples of the step, and none reaches across one.
 pub spec fn meet_at_multiples(columns: [Column], step: Int) -> Bool {
   step >= 1
