@@ -13,15 +13,17 @@ None.
 7. I'm never asked to read back a position that I said was missing.
 8. In a view by step, the columns meet exactly at the multiples of my step.
 9. With the same step, panning or adding to the recording never changes the column of a whole step that stays in view.
+10. No view has more than 10,000,000 columns. One that would is refused before anything is read back.
 
 ## Other rules
 - Readings are signed, as `i16`. No value is set aside to mean missing.
 - In a view by width, columns repeat a position when they outnumber the positions.
 - A range past the end is refused, and an empty one has no columns.
-- The width has no upper limit. One of less than 1 is refused even if the range is empty.
+- A width of less than 1 is refused even if the range is empty. An empty range has no columns, however large the width.
 - A view by step has one column for each step that its range touches. Steps are counted from position 0, with missing positions counted too.
 - The first and last columns of a view by step are cut to the range. Only a whole step is promised to hold still.
-- The step has no upper limit, and nor has the number of columns that it makes. A step of less than 1 is refused even if the range is empty. If the range is bad too, that's the error.
+- The step has no upper limit. One of less than 1 is refused even if the range is empty. If the range is bad too, that's the error.
+- The error for too many columns says so, and gives the limit. A bad range, width or step comes first. A column that's cut to the range counts as one.
 - A close view may read its whole range back.
 - Reading back the same readings is the caller's duty, even if their file changes. Only their count is checked.
 - Missing readings take up positions, in the size and in a read. Dropouts that touch are one, and a count of 0 does nothing.

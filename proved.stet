@@ -23,10 +23,11 @@ pub spec fn positions_of(pieces: [Piece]) -> [i16?] {
   }
 }
 
-// A view of a recording that's in memory, and was fed in any pieces, always succeeds. Its columns
-// cover the range, and each has the least and the greatest of its readings that arrived.
+// Within the limits, a view of a recording that's in memory, and was fed in any pieces, always
+// succeeds. Its columns cover the range, and each has the least and the greatest of its readings
+// that arrived.
 pub fn view(positions: [i16?], pieces: [Piece], from: Size, to: Size, width: Int) -> List<Column> {
-  require from < to <= positions.size, width >= 1
+  require from < to <= positions.size, 1 <= width <= 10_000_000
   proved require positions_of(pieces) == positions
   claim never panics
   claim succeeds and result.size == width and views.covers(result, from, to)
@@ -101,7 +102,7 @@ pub fn pieces_make_no_difference(
   to: Size,
   width: Int,
 ) -> Bool {
-  require from < to <= positions.size, width >= 1
+  require from < to <= positions.size, 1 <= width <= 10_000_000
   proved require positions_of(one_way) == positions, positions_of(another) == positions
   claim succeeds and result
 
@@ -142,7 +143,7 @@ pub fn view_with_spike(
   at: Size,
   spike: i16,
 ) -> List<Column> {
-  require from <= at < to <= positions.size, width >= 1, positions[at] == spike
+  require from <= at < to <= positions.size, 1 <= width <= 10_000_000, positions[at] == spike
   proved require positions_of(pieces) == positions
   claim succeeds and any column in result { column.from <= at < column.to }
   claim succeeds
@@ -176,11 +177,12 @@ pub fn view_by_step(
   step: Int,
 ) -> List<Column> {
   require from < to <= positions.size, step >= 1
+  proved require views.steps_touched(from, to, step) <= 10_000_000
   proved require positions_of(pieces) == positions
   claim never panics
   claim succeeds and views.covers(result, from, to) and views.meet_at_multiples(result, step)
   claim succeeds
-    and views.are_steps(result, Steps.new(from, to, step), (to - 1) / step - from / step + 1)
+    and views.are_steps(result, Steps.new(from, to, step), views.steps_touched(from, to, step))
   claim succeeds and every column in result { matches_a_scan(column, positions) }
   claim succeeds and every column in result { is_honest(column, positions) }
 
@@ -211,6 +213,8 @@ pub fn columns_hold_still(
   step: Int,
 ) -> (List<Column>, List<Column>) {
   require range.from < range.to <= positions.size, panned.from < panned.to <= grown.size, step >= 1
+  proved require views.steps_touched(range.from, range.to, step) <= 10_000_000
+  proved require views.steps_touched(panned.from, panned.to, step) <= 10_000_000
   proved require positions.size <= grown.size, grown[..positions.size] == positions
   proved require positions_of(pieces) == positions, positions_of(grown_pieces) == grown
   claim succeeds and every column in result.0 {

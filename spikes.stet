@@ -29,6 +29,9 @@ pub const max_read = 65_536
 // two small ones for each column, and is no more than a close view by width reads.
 const min_wide_step = 1024
 
+// The most columns that a view of either kind can have.
+pub const max_columns = 10_000_000
+
 // The most readings that one report can say are missing.
 pub const max_missing = 10_000_000_000
 
@@ -55,6 +58,8 @@ pub type ViewError =
   | bad_width(Int)
   // The step is less than 1.
   | bad_step(Int)
+  // The view would have this many columns, which is more than `max_columns`.
+  | too_many_columns(Int)
   // The caller's `read` returned more or fewer readings than it was asked for.
   | wrong_count(asked: Size, got: Size)
 
@@ -64,6 +69,9 @@ ViewError is Shown {
       :bad_range(from, to, size) => "{from}..{to} isn't a range of the {size} readings"
       :bad_width(width) => "a view needs at least 1 column, and was given {width}"
       :bad_step(step) => "a view needs a step of at least 1, and was given {step}"
+      :too_many_columns(count) => {
+        "too many columns: a view can have at most {max_columns}, and this would have {count}"
+      }
       :wrong_count(asked, got) => "asked to read back {asked} readings, but got {got}"
     }
   }
@@ -209,6 +217,7 @@ inline fn Pyramid.check_range(self, from: Int, to: Int) fails ViewError {
 }
 
 // Returns `width` columns that cover the positions from..to, or no columns if that range is empty.
+// A view that would have more than `max_columns` is refused.
 //
 // `read(a, b)` has to return the readings at the positions a..b, just as they were added. It's only
 // asked for parts of from..to in which nothing is missing, and for at most `max_read` readings at
@@ -229,6 +238,8 @@ pub fn Pyramid.columns<E>(
     fails ViewError.bad_range(from, to, size)
   } else if width < 1 {
     fails ViewError.bad_width(width)
+  } else if from < to and width > 10_000_000 {
+    fails ViewError.too_many_columns(width)
   } else {
     succeeds or read_exactly failed _
   }
@@ -250,7 +261,10 @@ pub fn Pyramid.columns<E>(
   // Each has the low, high and missing count that a plain scan would find. The first claim covers
   // any `read`, such as one from a file. The second is what a caller's own proof can use.
   claim if succeeds and reads_were_true(@positions) { are_exact(result, @positions) }
-  claim if 0 <= from <= to <= @size and width >= 1 and reads_back(read, @positions) {
+  claim if 0 <= from <= to <= @size
+      and width >= 1
+      and (from == to or width <= 10_000_000)
+      and reads_back(read, @positions) {
     succeeds and are_exact(result, @positions)
   }
 
@@ -275,6 +289,7 @@ pub fn Pyramid.columns<E>(
   @check_range(from, to)
   if width < 1 { fail ViewError.bad_width(width) }
   if from == to { return [] }
+  if width > max_columns { fail ViewError.too_many_columns(width) }
 
   layout = Layout.new(from, to, width)
   columns = if layout.grid == 1 { @close_view(layout, read) } else { @wide_view(layout, read) }
@@ -287,7 +302,7 @@ pub fn Pyramid.columns<E>(
 // columns if that range is empty. The first and the last are cut to the range. Every other column
 // is a whole step, so it stays the same as the range moves or the recording grows.
 //
-// `read` is used as it is by `columns`.
+// `read` is used as it is by `columns`, and `max_columns` is the limit here too.
 pub fn Pyramid.columns_by_step<E>(
   self,
   from: Int,
@@ -304,6 +319,8 @@ pub fn Pyramid.columns_by_step<E>(
     fails ViewError.bad_range(from, to, size)
   } else if step < 1 {
     fails ViewError.bad_step(step)
+  } else if steps_touched(from, to, step) > 10_000_000 {
+    fails ViewError.too_many_columns(steps_touched(from, to, step))
   } else {
     succeeds or read_exactly failed _
   }
@@ -324,7 +341,10 @@ pub fn Pyramid.columns_by_step<E>(
 
   // Each is what a plain scan would find, in the same two forms as for `columns`.
   claim if succeeds and reads_were_true(@positions) { are_exact(result, @positions) }
-  claim if 0 <= from <= to <= @size and step >= 1 and reads_back(read, @positions) {
+  claim if 0 <= from <= to <= @size
+      and step >= 1
+      and steps_touched(from, to, step) <= 10_000_000
+      and reads_back(read, @positions) {
     succeeds and are_exact(result, @positions)
   }
 
@@ -350,6 +370,8 @@ pub fn Pyramid.columns_by_step<E>(
   if from == to { return [] }
 
   steps = Steps.new(from, to, step)
+  if steps.count() > max_columns { fail ViewError.too_many_columns(steps.count()) }
+
   columns = if step < min_wide_step { @close_steps(steps, read) } else { @wide_steps(steps, read) }
 
   proof steps_cover_their_range(steps, columns)

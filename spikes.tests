@@ -335,6 +335,8 @@ test "each error says what was wrong" {
   expect "{ViewError.bad_range(5, 20, 10)}" == "5..20 isn't a range of the 10 readings"
   expect "{ViewError.bad_width(0)}" == "a view needs at least 1 column, and was given 0"
   expect "{ViewError.bad_step(-4)}" == "a view needs a step of at least 1, and was given -4"
+  expect "{ViewError.too_many_columns(10_000_001)}"
+    == "too many columns: a view can have at most 10000000, and this would have 10000001"
   expect "{ViewError.wrong_count(8, 7)}" == "asked to read back 8 readings, but got 7"
   expect "{BadCount { count: -1 }}"
     == "a count of missing readings has to be from 0 to 10000000000, and was -1"
@@ -747,8 +749,7 @@ test "small steps are read in large pieces, and large ones only where they split
 test "a width of more than ten million is refused" {
   pyramid = pyramid_of([5, 900, -3])
   for width in [10_000_001, 100_000_000_000, Int.max_value()] {
-    expect pyramid.columns(0, 3, width, unplugged) fails e
-      and "{e}" == "too many columns: a view can have at most 10000000, and this would have {width}"
+    expect pyramid.columns(0, 3, width, unplugged) fails ViewError.too_many_columns(width)
   }
 }
 
@@ -758,9 +759,9 @@ test "a range that touches more than ten million steps is refused" {
 
   // The second is only as long as ten million steps, but both of its ends cut one.
   for (from, to, step) in [(0, 10_000_001, 1), (1, 20_000_001, 2)] {
-    expect pyramid.columns_by_step(from, to, step, unplugged) fails e
-      and "{e}"
-        == "too many columns: a view can have at most 10000000, and this would have 10000001"
+    expect pyramid.columns_by_step(from, to, step, unplugged) fails ViewError.too_many_columns(
+      10_000_001
+    )
   }
 }
 
