@@ -42,9 +42,18 @@ fn main() {
 
 Each column has its own `from` and `to`, a count of the positions that are `missing`, and an `extent`. That holds the `low` and `high` of its readings that arrived, and is `none` if none did.
 
-A view fails with a `ViewError` if the range runs backward or outside the readings, if the width or the step is less than 1, or if `read` returns the wrong number of readings. If `read` itself fails, as reading a file may, you get that failure. `count_missing` and `dropouts` refuse a bad range in the same way, and read nothing back.
+A view fails with a `ViewError` if the range runs backward or outside the readings, if the width or the step is less than 1, if it would have too many columns, or if `read` returns the wrong number of readings. If `read` itself fails, as reading a file may, you get that failure. `count_missing` and `dropouts` refuse a bad range in the same way, and read nothing back.
 
-The number of columns has no upper limit. Each takes 32 bytes, and a view that's too large for memory stops the program: a billion positions with a step of 1 would need 32 GB. So if a width, or a range and a step, comes from outside, as in a request to a server, limit it yourself.
+## Limits
+**A view of either kind can have at most 10,000,000 columns,** which is `max_columns`. One that would have more fails with `:too_many_columns`, and reads nothing back. A column that's cut to the range counts as one. A bad range, width or step is refused first, and an empty range has no columns, however large the width.
+
+**While it's being made, a view takes up to 64 bytes for each column,** and a few MB more, so the largest takes about 650 MB. That's on top of the pyramid. The columns that it returns take 32 bytes each.
+
+| View | The most bytes for each column, while it's being made |
+|-|-|
+| By width, with nothing missing, or by a step under 1,024 | 32 |
+| By a step of 1,024 or more | 56 |
+| By width, with a dropout in its range | 64 |
 
 ## Columns that hold still
 In a view by width, each pan moves the places where the columns meet. In a view by step, they meet exactly at the multiples of your step, counted from position 0, with missing positions counted too. So a step that stays wholly in view keeps the same column as you pan, or add to the recording.
@@ -85,7 +94,7 @@ from 541000
 
 A view shows nothing from outside its range, so **the first and last columns are cut to the range,** and those two can change as you pan. To get whole steps there too, round `from` down and `to` up to a multiple of the step, but not past `size`.
 
-If your code has a `match` on every case of `ViewError`, from before there were steps, give it an arm for `:bad_step`.
+If your code has a `match` on every case of `ViewError`, give it arms for the newer ones, which are `:bad_step` and `:too_many_columns`.
 
 ## Dropouts
 Missing readings take up positions, so later ones keep their place in time. Dropouts that touch are one. `read` is never asked for a missing position, but its positions count the missing ones. If you store only what arrived, `count_missing` finds your place:
@@ -187,7 +196,8 @@ These are proved of the code that runs, vector loops included, for every recordi
 - **How the readings and the dropouts were cut into pieces never changes an answer.**
 - **A view never reads back a missing position,** or one outside its range, or more than 65,536 at once.
 - A view makes no more reads than the table below says, plus one for each dropout that starts in its range.
-- A bad range, width or step is refused. Any other view succeeds, unless a read fails or has the wrong count, and then the view fails.
+- **No view has more than 10,000,000 columns.** One that would is refused, and reads nothing back.
+- A bad range, width or step is refused. Any other view within that limit succeeds, unless a read fails or has the wrong count, and then the view fails.
 - `count_missing` is exact. `dropouts` has a range's missing positions and no others, in order, and no two of them touch. Both refuse a bad range, and answer any other.
 - `add_missing` takes any count from 0 to 10,000,000,000. It refuses any other, and then changes nothing.
 - After every `add` or `add_missing`, the pyramid's lowest level summarizes the readings that arrived. Each other level summarizes the one below, and catches up with it once in 1,048,576 positions.
@@ -206,19 +216,19 @@ Where the proofs stop:
 - **Nothing checks that `read` returns the right readings.** If it returns the right number of wrong ones, you get wrong columns. So if your file changes after it's added, a spike can vanish as you zoom in.
 - **The rules about reads are proved up to the one small helper that calls your `read`,** which is `read_exactly`. It's only tested that your `read` gets just the requests that the helper does.
 - **If your `read` has effects, as reading a file does, three more things are only tested:** that the helper passes on the readings unchanged, that it fails just when `read` fails or has the wrong count, and that a view reaches no `panic`. The tests use a `read` that counts its calls. Indexes and arithmetic are proved safe for any `read`.
-- Running out of memory isn't covered, and one view with too many columns can stop the program that way.
+- Running out of memory isn't covered. The limits are proved, but not the memory that they allow.
 - The proofs trust the compiler's vector instructions, and that sharing a loop among the cores gives a plain loop's result.
 
 Only tested:
 - An optimized build matches a plain scan on a billion readings, with no dropouts and with a million, and on a recording that's viewed while it grows. Its positions don't wrap past 32 bits, and it takes a dropout of 10,000,000,000.
 - A view reads back at most about 1,024 readings for each column, in all.
 - With a step of 1,024 or more, columns that meet at a multiple of 256 need no read there, unless one is cut to fewer than 256 positions.
-- The demo stays under 64 MB.
+- Views of 10,000,000 columns stay within the memory given under Limits, and the demo stays under 64 MB.
 - A wide view by width takes its fast path, with the largest buckets that fit four to a column. Only speed and the exact boundaries depend on that.
 - A failure of your `read` comes back as it was, and each error's text says what was wrong.
 
 The times above, and the other figures for memory, are measured by hand, and nothing checks them.
 
-The range, the width, the step and the size of each read are checked on every call.
+The range, the width, the step, the number of columns and the size of each read are checked on every call.
 
 `stet add` checks some of these proofs, which takes about three minutes the first time. A release takes about a minute more, the first time and when you change your `read`. `stet add` also says that one loop may not terminate, but that loop is proved to end.
