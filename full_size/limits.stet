@@ -1,6 +1,6 @@
 // Checks the built package at its limits. Each run does the one check that it's given the name of,
 // so that test/limits.sh can tell how much memory that took.
-import spikes { Column, Extent, Pyramid, ViewError }
+import spikes { Column, Extent, Pyramid, Span, ViewError }
 
 fn main() {
   [name] = Env.args() else panic("name one check")
@@ -9,6 +9,8 @@ fn main() {
     "widest-with-dropout" => check_widest_view_of_a_dropout()
     "most-steps" => check_most_steps()
     "most-wide-steps" => check_most_wide_steps()
+    "jumping-clock" => check_jumping_clock()
+    "longest-dropout" => check_longest_dropout()
     else => panic("there's no such check")
   }
 }
@@ -75,4 +77,55 @@ fn check_most_wide_steps() {
   end = pyramid.size
   columns = pyramid.columns_by_step(0, end, 1024, fours)
   check_ten_million(columns, column(0, 1024, 4, 4, 1023), blank(end - 1024, end))
+}
+
+const total_too_large =
+  "the total of missing readings would be too large: a recording can have at most 100000000000"
+
+fn check_report_refused(edit pyramid: Pyramid, count: Int, reason: Str) {
+  (size, dropouts) = (pyramid.size, pyramid.dropouts(0, pyramid.size))
+  pyramid.add_missing(count) catch e {
+    if not "{e}".starts_with(reason) { panic("a report of {count}: {e}") }
+    if pyramid.size != size or pyramid.dropouts(0, size) != dropouts {
+      panic("a refused report of {count} changed the recording")
+    }
+
+    return
+  }
+
+  panic("a report of {count} wasn't refused")
+}
+
+fn check_jumping_clock() {
+  var pyramid = Pyramid.new()
+  pyramid.add([4])
+  for _ in 0..10 {
+    pyramid.add_missing(10_000_000_000)
+    pyramid.add([9])
+  }
+
+  check_report_refused(edit pyramid, 1, total_too_large)
+  check_report_refused(edit pyramid, 10_000_000_001, "a count of missing readings has to be")
+  pyramid.add_missing(0)
+  if pyramid.size != 100_000_000_011 { panic("the size is {pyramid.size}") }
+
+  pyramid.add([-2])
+  size = 100_000_000_012
+  if pyramid.columns(0, size, 1, fours) != [column(0, size, -2, 9, 100_000_000_000)] {
+    panic("the view of the whole is wrong")
+  }
+}
+
+// Reports that touch make one dropout, and all of them count toward the total.
+fn check_longest_dropout() {
+  var pyramid = Pyramid.new()
+  for _ in 0..9 { pyramid.add_missing(10_000_000_000) }
+  pyramid.add_missing(9_999_999_995)
+  check_report_refused(edit pyramid, 6, total_too_large)
+  if pyramid.size != 99_999_999_995 { panic("the size is {pyramid.size}") }
+
+  pyramid.add_missing(5)
+  if pyramid.dropouts(0, pyramid.size) != [Span { from: 0, to: 100_000_000_000 }] {
+    panic("the one dropout is in the wrong place")
+  }
 }

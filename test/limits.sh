@@ -21,4 +21,8 @@ check("widest", 320 + 30)
 check("widest-with-dropout", 640 + 30)
 check("most-steps", 320 + 175 + 30)
 check("most-wide-steps", 560 + 175 + 30)
+
+# These have a hundred billion missing.
+check("jumping-clock", 1670 + 30)
+check("longest-dropout", 1670 + 30)
 PYTHON
