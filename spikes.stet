@@ -103,6 +103,9 @@ pub type Pyramid {
   claim arrivals.has_buckets_of(@levels.lowest(), @unfinished, @positions)
   claim @missing.describe(@positions)
 
+  // Missing positions take memory, though the caller supplies nothing for them.
+  claim missing_in(@positions, 0, @positions.size) <= 100_000_000_000
+
 pub fn Pyramid.new() -> Pyramid {
   claim result.positions.size == 0
 
