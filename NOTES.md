@@ -14,6 +14,7 @@ None.
 8. In a view by step, the columns meet exactly at the multiples of my step.
 9. With the same step, panning or adding to the recording never changes the column of a whole step that stays in view.
 10. No view has more than 10,000,000 columns. One that would is refused before anything is read back.
+11. No recording has more than 100,000,000,000 missing, and a refused report changes nothing.
 
 ## Other rules
 - Readings are signed, as `i16`. No value is set aside to mean missing.
@@ -28,6 +29,7 @@ None.
 - Reading back the same readings is the caller's duty, even if their file changes. Only their count is checked.
 - Missing readings take up positions, in the size and in a read. Dropouts that touch are one, and a count of 0 does nothing.
 - A report of fewer than 0 or more than 10,000,000,000 missing is refused, and changes nothing.
+- A report that would pass the limit on the total is refused whole. Its error says that the total was too large, and gives the limit. If both limits are passed, the one on a report is the error. Readings that arrived don't count, and can still be added.
 - Columns meet where they would with nothing missing. One in which nothing arrived has no low and no high.
 - A dropout may split a read in two. A wide view by width of the whole recording reads nothing. One by step may read around each place where its columns meet.
 - The missing count and the dropouts of a range read nothing back, and a bad range is refused as it is for a view. The dropouts come in order, cut to the range.

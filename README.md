@@ -33,7 +33,7 @@ fn main() {
 |-|-|
 | `Pyramid.new()` | Makes an empty pyramid. |
 | `add(chunk)` | Adds the next `i16` readings, in a chunk of any size. You can keep adding between views. |
-| `add_missing(count)` | Says that the next `count` readings are missing. A count below 0 or above 10,000,000,000 fails with `BadCount`, and changes nothing. |
+| `add_missing(count)` | Says that the next `count` readings are missing. A count below 0 or above 10,000,000,000 fails with `BadCount`, and one that makes the total too large fails with `TooManyMissing`. Neither changes anything. |
 | `size` | How many positions there are, counting those that are missing. |
 | `columns(from, to, width, read)` | Returns `width` columns for the positions `from..to`, which leaves out `to`. An empty range has no columns. |
 | `columns_by_step(from, to, step, read)` | Returns a column for each `step` positions of the recording that `from..to` touches. An empty range has no columns. |
@@ -54,6 +54,10 @@ A view fails with a `ViewError` if the range runs backward or outside the readin
 | By width, with nothing missing, or by a step under 1,024 | 32 |
 | By a step of 1,024 or more | 56 |
 | By width, with a dropout in its range | 64 |
+
+**A recording can have at most 100,000,000,000 missing in all,** which is `max_total_missing`. That many take about 1.6 GB. A report that would pass the limit fails with `TooManyMissing`, and none of it is taken. One of more than 10,000,000,000 fails with `BadCount`, whatever the total. Readings that arrived don't count, and you can still add them afterward. If your code catches or lists `BadCount` by name, add `TooManyMissing` beside it.
+
+Those figures are for memory that's in use. A list that grows reserves up to as much again, which counts if you limit your program's address space.
 
 ## Columns that hold still
 In a view by width, each pan moves the places where the columns meet. In a view by step, they meet exactly at the multiples of your step, counted from position 0, with missing positions counted too. So a step that stays wholly in view keeps the same column as you pan, or add to the recording.
@@ -199,7 +203,7 @@ These are proved of the code that runs, vector loops included, for every recordi
 - **No view has more than 10,000,000 columns.** One that would is refused, and reads nothing back.
 - A bad range, width or step is refused. Any other view within that limit succeeds, unless a read fails or has the wrong count, and then the view fails.
 - `count_missing` is exact. `dropouts` has a range's missing positions and no others, in order, and no two of them touch. Both refuse a bad range, and answer any other.
-- `add_missing` takes any count from 0 to 10,000,000,000. It refuses any other, and then changes nothing.
+- **No recording has more than 100,000,000,000 missing.** `add_missing` takes any count from 0 to 10,000,000,000 that stays within that. It refuses any other, and then changes nothing.
 - After every `add` or `add_missing`, the pyramid's lowest level summarizes the readings that arrived. Each other level summarizes the one below, and catches up with it once in 1,048,576 positions.
 - `add`, `add_missing`, `count_missing`, `dropouts`, `columns` and `columns_by_step` always end, and don't panic, even on a bad request, unless your `read` doesn't end or panics.
 
@@ -210,7 +214,7 @@ These are proved of the code that runs, vector loops included, for every recordi
 | By a step of 1,024 or more | Two for each column, of at most 255 readings each |
 | By a smaller step | One, plus one for each 63,488 positions of the range |
 
-The claims are on `Pyramid` in spikes.stet, in terms that scans.stet, arrivals.stet and views.stet define. proved.stet states the first six for a recording that's in memory, by making the real calls.
+The claims are on `Pyramid` in spikes.stet, in terms that scans.stet, arrivals.stet and views.stet define. proved.stet states the first six for a recording that's in memory and within the limits, by making the real calls.
 
 Where the proofs stop:
 - **Nothing checks that `read` returns the right readings.** If it returns the right number of wrong ones, you get wrong columns. So if your file changes after it's added, a spike can vanish as you zoom in.
@@ -223,7 +227,7 @@ Only tested:
 - An optimized build matches a plain scan on a billion readings, with no dropouts and with a million, and on a recording that's viewed while it grows. Its positions don't wrap past 32 bits, and it takes a dropout of 10,000,000,000.
 - A view reads back at most about 1,024 readings for each column, in all.
 - With a step of 1,024 or more, columns that meet at a multiple of 256 need no read there, unless one is cut to fewer than 256 positions.
-- Views of 10,000,000 columns stay within the memory given under Limits, and the demo stays under 64 MB.
+- Views of 10,000,000 columns, and recordings with 100,000,000,000 missing, stay near the memory given under Limits. The demo stays under 64 MB.
 - A wide view by width takes its fast path, with the largest buckets that fit four to a column. Only speed and the exact boundaries depend on that.
 - A failure of your `read` comes back as it was, and each error's text says what was wrong.
 

@@ -72,9 +72,19 @@ pub fn Dropouts.add(edit self, from: Size, to: Size) {
   if @runs.last()?.to == from {
     @runs[@runs.size - 1].to = to
   } else {
-    missing_before = @runs.last().map(last => last.missing_before + last.to - last.from) else 0
-    @runs.push(Dropout { from, to, missing_before })
+    @runs.push(Dropout { from, to, missing_before: @count_all() })
   }
+}
+
+// Returns how many positions are missing in all, with no search.
+pub fn Dropouts.count_all(self) -> Size {
+  claim every position: Int {
+    if position >= @end() { result == @total(position) }
+  } by {
+    @total_from_last(position, @runs.size)
+  }
+
+  @runs.last().map(last => last.missing_before + last.to - last.from) else 0
 }
 
 // Returns how many of the positions from..to are missing.

@@ -20,6 +20,7 @@ test "every range's count and dropouts match a plain scan" (is_missing: [Bool; 2
     if missing { dropouts.add(at, at + 1) }
   }
 
+  expect dropouts.count_all() == plain.missing(positions)
   totals = dropouts.missing_before_each(List.filled_by(positions.size + 1, to => Size(to)))
   for to in 0..=positions.size {
     expect totals[to] == plain.missing(positions[..to])

@@ -23,12 +23,18 @@ pub spec fn positions_of(pieces: [Piece]) -> [i16?] {
   }
 }
 
+// The pieces make this recording, which doesn't have too many missing.
+pub spec fn are_pieces_of(pieces: [Piece], positions: [i16?]) -> Bool {
+  positions_of(pieces) == positions
+    and positions.count(position => position is none) <= 100_000_000_000
+}
+
 // Within the limits, a view of a recording that's in memory, and was fed in any pieces, always
 // succeeds. Its columns cover the range, and each has the least and the greatest of its readings
 // that arrived.
 pub fn view(positions: [i16?], pieces: [Piece], from: Size, to: Size, width: Int) -> List<Column> {
   require from < to <= positions.size, 1 <= width <= 10_000_000
-  proved require positions_of(pieces) == positions
+  proved require are_pieces_of(pieces, positions)
   claim never panics
   claim succeeds and result.size == width and views.covers(result, from, to)
   claim succeeds and views.is_laid_out(result, Layout.new(from, to, width))
@@ -80,10 +86,14 @@ pub spec fn is_honest(column: Column, positions: [i16?]) -> Bool {
 }
 
 fn feed(pieces: [Piece]) -> Pyramid {
+  proved require are_pieces_of(pieces, positions_of(pieces))
   claim succeeds and result.positions == positions_of(pieces)
 
   var pyramid = Pyramid.new()
-  for piece in pieces {
+  for i, piece in pieces {
+    invariant pyramid.positions == positions_of(pieces[..i])
+
+    proof first_pieces_miss_no_more(pieces, i + 1)
     match piece {
       :chunk(readings) => pyramid.add(readings)
       :dropout(count) => pyramid.add_missing(count)
@@ -103,7 +113,7 @@ pub fn pieces_make_no_difference(
   width: Int,
 ) -> Bool {
   require from < to <= positions.size, 1 <= width <= 10_000_000
-  proved require positions_of(one_way) == positions, positions_of(another) == positions
+  proved require are_pieces_of(one_way, positions), are_pieces_of(another, positions)
   claim succeeds and result
 
   (one, other) =
@@ -113,7 +123,7 @@ pub fn pieces_make_no_difference(
 
 // Nor does it change the size, or what's said of a range's dropouts.
 pub fn pieces_change_no_dropout(one_way: [Piece], another: [Piece], from: Size, to: Size) -> Bool {
-  proved require positions_of(one_way) == positions_of(another),
+  proved require are_pieces_of(one_way, positions_of(another)),
     from <= to <= positions_of(one_way).size
   claim succeeds and result
 
@@ -144,7 +154,7 @@ pub fn view_with_spike(
   spike: i16,
 ) -> List<Column> {
   require from <= at < to <= positions.size, 1 <= width <= 10_000_000, positions[at] == spike
-  proved require positions_of(pieces) == positions
+  proved require are_pieces_of(pieces, positions)
   claim succeeds and any column in result { column.from <= at < column.to }
   claim succeeds
     and if every other in from..to {
@@ -178,7 +188,7 @@ pub fn view_by_step(
 ) -> List<Column> {
   require from < to <= positions.size, step >= 1
   proved require views.steps_touched(from, to, step) <= 10_000_000
-  proved require positions_of(pieces) == positions
+  proved require are_pieces_of(pieces, positions)
   claim never panics
   claim succeeds and views.covers(result, from, to) and views.meet_at_multiples(result, step)
   claim succeeds
@@ -216,7 +226,7 @@ pub fn columns_hold_still(
   proved require views.steps_touched(range.from, range.to, step) <= 10_000_000
   proved require views.steps_touched(panned.from, panned.to, step) <= 10_000_000
   proved require positions.size <= grown.size, grown[..positions.size] == positions
-  proved require positions_of(pieces) == positions, positions_of(grown_pieces) == grown
+  proved require are_pieces_of(pieces, positions), are_pieces_of(grown_pieces, grown)
   claim succeeds and every column in result.0 {
     if is_a_step_within(column, step, panned) { result.1.has(column) }
   }

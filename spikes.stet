@@ -35,6 +35,9 @@ pub const max_columns = 10_000_000
 // The most readings that one report can say are missing.
 pub const max_missing = 10_000_000_000
 
+// The most readings that can be missing from one recording, in all.
+pub const max_total_missing = 100_000_000_000
+
 // The positions `from`..`to`, where `to` is the one after the last.
 pub type Span = layout.Span
 
@@ -83,6 +86,15 @@ pub data BadCount { count: Int }
 BadCount is Shown {
   fn text(self) -> Text {
     "a count of missing readings has to be from 0 to {max_missing}, and was {@count}"
+  }
+}
+
+// A report of `count` missing readings would take the recording past `max_total_missing`.
+pub data TooManyMissing { count: Int }
+
+TooManyMissing is Shown {
+  fn text(self) -> Text {
+    "{@count} more missing would make the total too large: the limit is {max_total_missing}"
   }
 }
 
@@ -145,18 +157,24 @@ pub fn Pyramid.add(edit self, chunk: [i16]) {
 }
 
 // Says that the recording's next `count` readings are missing.
-pub fn Pyramid.add_missing(edit self, count: Int) fails BadCount {
-  claim if 0 <= count <= 10_000_000_000 {
-    succeeds and @positions == old @positions + arrivals.absent(count)
+pub fn Pyramid.add_missing(edit self, count: Int) fails BadCount | TooManyMissing {
+  claim if not (0 <= count <= 10_000_000_000) {
+    fails BadCount { count }
+  } else if (old @positions).count(position => position is none) + count > 100_000_000_000 {
+    fails TooManyMissing { count }
   } else {
-    fails BadCount { count } and identical(self, old self)
+    succeeds and @positions == old @positions + arrivals.absent(count)
   }
 
+  claim if fails { identical(self, old self) }
   claim never panics
   claim terminates
 
   if not (0 <= count <= max_missing) { fail BadCount { count } }
   if count == 0 { return }
+
+  proof @missing.total_is_exact(@positions, 0, @size)
+  if @missing.count_all() + count > max_total_missing { fail TooManyMissing { count } }
 
   spec before = self
   buckets = (@size % bucket_size + count) / bucket_size

@@ -340,6 +340,8 @@ test "each error says what was wrong" {
   expect "{ViewError.wrong_count(8, 7)}" == "asked to read back 8 readings, but got 7"
   expect "{BadCount { count: -1 }}"
     == "a count of missing readings has to be from 0 to 10000000000, and was -1"
+  expect "{TooManyMissing { count: 6 }}"
+    == "6 more missing would make the total too large: the limit is 100000000000"
 }
 
 // Adds each run of readings as one chunk, and each dropout in one report.

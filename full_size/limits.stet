@@ -1,6 +1,6 @@
 // Checks the built package at its limits. Each run does the one check that it's given the name of,
 // so that test/limits.sh can tell how much memory that took.
-import spikes { Column, Extent, Pyramid, Span, ViewError }
+import spikes { BadCount, Column, Extent, Pyramid, Span, TooManyMissing, ViewError }
 
 fn main() {
   [name] = Env.args() else panic("name one check")
@@ -79,13 +79,10 @@ fn check_most_wide_steps() {
   check_ten_million(columns, column(0, 1024, 4, 4, 1023), blank(end - 1024, end))
 }
 
-const total_too_large =
-  "the total of missing readings would be too large: a recording can have at most 100000000000"
-
 fn check_report_refused(edit pyramid: Pyramid, count: Int, reason: Str) {
   (size, dropouts) = (pyramid.size, pyramid.dropouts(0, pyramid.size))
   pyramid.add_missing(count) catch e {
-    if not "{e}".starts_with(reason) { panic("a report of {count}: {e}") }
+    if "{e}" != reason { panic("a report of {count}: {e}") }
     if pyramid.size != size or pyramid.dropouts(0, size) != dropouts {
       panic("a refused report of {count} changed the recording")
     }
@@ -104,8 +101,8 @@ fn check_jumping_clock() {
     pyramid.add([9])
   }
 
-  check_report_refused(edit pyramid, 1, total_too_large)
-  check_report_refused(edit pyramid, 10_000_000_001, "a count of missing readings has to be")
+  check_report_refused(edit pyramid, 1, "{TooManyMissing { count: 1 }}")
+  check_report_refused(edit pyramid, 10_000_000_001, "{BadCount { count: 10_000_000_001 }}")
   pyramid.add_missing(0)
   if pyramid.size != 100_000_000_011 { panic("the size is {pyramid.size}") }
 
@@ -121,7 +118,7 @@ fn check_longest_dropout() {
   var pyramid = Pyramid.new()
   for _ in 0..9 { pyramid.add_missing(10_000_000_000) }
   pyramid.add_missing(9_999_999_995)
-  check_report_refused(edit pyramid, 6, total_too_large)
+  check_report_refused(edit pyramid, 6, "{TooManyMissing { count: 6 }}")
   if pyramid.size != 99_999_999_995 { panic("the size is {pyramid.size}") }
 
   pyramid.add_missing(5)

@@ -8,6 +8,16 @@ proof fn arrived_has_each_reading(positions: [i16?]) {
   claim every reading in arrived(positions) { positions.has(some(reading)) }
 }
 
+// If a whole recording is within the limit on what's missing, none of its reports is refused.
+proof fn first_pieces_miss_no_more(pieces: [Piece], count: Int) {
+  require 0 <= count <= pieces.size
+  claim positions_of(pieces[..count]).count(position => position is none)
+    <= positions_of(pieces).count(position => position is none)
+  decreases pieces.size
+
+  if count < pieces.size { first_pieces_miss_no_more(pieces[..pieces.size - 1], count) }
+}
+
 proof fn exact_column_is_honest(column: Column, positions: [i16?]) {
   require views.is_exact(column, positions), positions.size <= 1 << 48
   claim matches_a_scan(column, positions) and is_honest(column, positions)
