@@ -777,3 +777,52 @@ test "the other refusals come before too many columns, and an empty range has no
   expect pyramid.columns_by_step(0, size, 0, unplugged) fails ViewError.bad_step(0)
   expect pyramid.columns_by_step(-1, size, 1, unplugged) fails ViewError.bad_range(-1, size, size)
 }
+
+// Widths and steps for a wide view of 1..9000 and a close one, each of which has to read back.
+const view_sizes: List<(Int, Int)> = [(2, 4500), (900, 10)]
+
+test "a read's failure can be caught right at the view, even if it's a view's own kind of error" (
+  problem: ViewError,
+) {
+  pyramid = pyramid_of(zeros(0, 9000))
+  for (width, step) in view_sizes {
+    var caught = List<ViewError>()
+    _ = pyramid.columns(1, 9000, width, (_, _) => fail problem) catch e { caught.push(e) }
+    _ = pyramid.columns_by_step(1, 9000, step, (_, _) => fail problem) catch e { caught.push(e) }
+    expect caught == [problem, problem]
+  }
+}
+
+// A read can fail with its own error, or pass on any of the package's.
+type ReadProblem = own(Int) | view(ViewError) | bad_count(Int) | too_many_missing(Int)
+
+fn failing_read(problem: ReadProblem) -> List<i16> {
+  match problem {
+    :own(number) => fail LostRead { number }
+    :view(error) => fail error
+    :bad_count(count) => fail BadCount { count }
+    :too_many_missing(count) => fail TooManyMissing { count }
+  }
+}
+
+test "a read that can fail in many ways has each caught as it was" (problem: ReadProblem) {
+  pyramid = pyramid_of(zeros(0, 9000))
+  (width, step) = each(view_sizes)
+  is_by_step = each(false, true)
+  _ = (if is_by_step {
+    pyramid.columns_by_step(1, 9000, step, (_, _) => failing_read(problem))
+  } else {
+    pyramid.columns(1, 9000, width, (_, _) => failing_read(problem))
+  }) catch e {
+    expect problem == match e {
+      LostRead(lost) => ReadProblem.own(lost.number)
+      ViewError(error) => ReadProblem.view(error)
+      BadCount(bad) => ReadProblem.bad_count(bad.count)
+      TooManyMissing(bad) => ReadProblem.too_many_missing(bad.count)
+    }
+
+    return
+  }
+
+  panic("the view didn't fail")
+}
