@@ -25,6 +25,7 @@ None.
 - The first and last columns of a view by step are cut to the range. Only a whole step is promised to hold still.
 - The step has no upper limit. One of less than 1 is refused even if the range is empty. If the range is bad too, that's the error.
 - The error for too many columns says so, and gives the limit. A bad range, width or step comes first. A column that's cut to the range counts as one.
+- A view's failure can be caught right at the call, even if its read can fail with a `ViewError` too. A read's own failure comes back as it was.
 - A close view may read its whole range back.
 - Reading back the same readings is the caller's duty, even if their file changes. Only their count is checked.
 - Missing readings take up positions, in the size and in a read. Dropouts that touch are one, and a count of 0 does nothing.

@@ -137,6 +137,8 @@ dropout 3..7
 dropout 10..11
 ```
 
+To handle a failed view, put a `catch` right after the call, as in `}) catch e { … }`. That works for both kinds of view, and gets a failure of your `read` too, even a `ViewError` from `count_missing`.
+
 **Very many short dropouts are costly, in reads and in memory,** since each one splits a read and takes 24 bytes. With one position in a hundred missing, one close view of 2,000 columns made 20,510 reads, and a billion positions took 251 MB, where they take 17 MB with none missing.
 
 **If your code has `column.low` and `column.high`,** from before there were dropouts, write `if column.extent is some(extent)` as above, and use `extent.low` and `extent.high`. In a loop, `extent = column.extent else continue` skips a column that has nothing to draw.
@@ -229,7 +231,7 @@ Only tested:
 - With a step of 1,024 or more, columns that meet at a multiple of 256 need no read there, unless one is cut to fewer than 256 positions.
 - Views of 10,000,000 columns, and recordings with 100,000,000,000 missing, stay near the memory given under Limits. The demo stays under 64 MB.
 - A wide view by width takes its fast path, with the largest buckets that fit four to a column. Only speed and the exact boundaries depend on that.
-- A failure of your `read` comes back as it was, and each error's text says what was wrong.
+- A failure of your `read` comes back as it was, and can be caught right at the view, whatever its type. Each error's text says what was wrong.
 
 The times above, and the other figures for memory, are measured by hand, and nothing checks them.
 

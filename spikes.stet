@@ -242,13 +242,14 @@ inline fn Pyramid.check_range(self, from: Int, to: Int) fails ViewError {
 //
 // `read(a, b)` has to return the readings at the positions a..b, just as they were added. It's only
 // asked for parts of from..to in which nothing is missing, and for at most `max_read` readings at
-// once. If it fails, so does this call.
+// once. If it fails, so does this call, with the same failure. Its type lists `ViewError` so that a
+// caller can `catch` a view whose `read` calls `count_missing`.
 pub fn Pyramid.columns<E>(
   self,
   from: Int,
   to: Int,
   width: Int,
-  read: fn(Size, Size) -> List<i16> fails E,
+  read: fn(Size, Size) -> List<i16> fails ViewError | E,
 ) -> List<Column> fails ViewError | E {
   spec size = @size
 
@@ -329,7 +330,7 @@ pub fn Pyramid.columns_by_step<E>(
   from: Int,
   to: Int,
   step: Int,
-  read: fn(Size, Size) -> List<i16> fails E,
+  read: fn(Size, Size) -> List<i16> fails ViewError | E,
 ) -> List<Column> fails ViewError | E {
   spec size = @size
 
