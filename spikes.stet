@@ -268,7 +268,7 @@ pub fn Pyramid.columns<E>(
 
   claim if succeeds { read_exactly never failed }
 
-  // No view is large enough to use up memory, and one that would be reads nothing back.
+  // No request gets more than ten million columns, and one that asks for more reads nothing back.
   claim if succeeds { result.size <= 10_000_000 }
   claim if width > 10_000_000 { read_exactly never called }
 
@@ -349,7 +349,7 @@ pub fn Pyramid.columns_by_step<E>(
 
   claim if succeeds { read_exactly never failed }
 
-  // No view is large enough to use up memory, and one that would be reads nothing back.
+  // No request gets more than ten million columns, and one that asks for more reads nothing back.
   claim if succeeds { result.size <= 10_000_000 }
   claim if step >= 1 and steps_touched(from, to, step) > 10_000_000 { read_exactly never called }
 
