@@ -826,3 +826,90 @@ test "a read that can fail in many ways has each caught as it was" (problem: Rea
 
   panic("the view didn't fail")
 }
+
+// Each reading equals its position.
+fn ramp(from: Size, to: Size) -> List<i16> { List.filled_by(to - from, i => i16(from + i)) }
+
+test "columns that would meet halfway between two edges of buckets meet at the later one" {
+  pyramid = pyramid_of(ramp(0, 2304))
+  expect pyramid.columns(0, 2304, 2, unplugged)
+    == [column(0, 1280, 0, 1279, 0), column(1280, 2304, 1280, 2303, 0)]
+
+  var reads = List<(Int, Int)>()
+  expect pyramid.columns(0, 2303, 2, (a, b) => {
+    reads.push((a, b))
+    ramp(a, b)
+  }) == [column(0, 1024, 0, 1023, 0), column(1024, 2303, 1024, 2302, 0)]
+
+  expect reads == [(2048, 2303)]
+}
+
+test "a step of 1,024 reads back only its ragged ends, and one of 1,023 reads the whole range" {
+  step = each(1024, 1023)
+  var reads = List<(Int, Int)>()
+  columns = pyramid_of(ramp(0, 2304)).columns_by_step(1000, 2100, step, (a, b) => {
+    reads.push((a, b))
+    ramp(a, b)
+  })
+
+  expect columns == [(1000, step), (step, 2 * step), (2 * step, 2100)].map(((from, to)) => {
+    column(from, to, i16(from), i16(to - 1), 0)
+  })
+
+  expect reads == if step == 1024 { [(1000, 1024), (2048, 2100)] } else { [(1000, 2100)] }
+}
+
+test "a wide column whose one reading is the greatest or the least isn't taken to be blank" {
+  var pyramid = Pyramid.new()
+  pyramid.add_missing(1023)
+  pyramid.add([32_767])
+  pyramid.add_missing(1024)
+  pyramid.add([-32_768])
+  pyramid.add_missing(1023)
+  expected: List<Column> = [
+    column(0, 1024, 32_767, 32_767, 1023),
+    blank(1024, 2048),
+    column(2048, 3072, -32_768, -32_768, 1023),
+  ]
+  expect pyramid.columns(0, 3072, 3, unplugged) == expected
+  expect pyramid.columns_by_step(0, 3072, 1024, unplugged) == expected
+}
+
+test "a wide view whose ends are both in dropouts needs no read" {
+  var pyramid = Pyramid.new()
+  pyramid.add_missing(300)
+  pyramid.add(List.filled(1500, i16(7)))
+  pyramid.add_missing(600)
+  expect pyramid.columns(100, 2300, 2, unplugged)
+    == [column(100, 1280, 7, 7, 200), column(1280, 2300, 7, 7, 500)]
+}
+
+test "a new pyramid has nothing missing, and refuses a bad range before a bad width" {
+  pyramid = Pyramid.new()
+  expect pyramid.count_missing(0, 0) == 0 and pyramid.dropouts(0, 0) == []
+  expect pyramid.columns(0, 0, 0, unplugged) fails ViewError.bad_width(0)
+  expect pyramid.columns(0, 1, 0, unplugged) fails ViewError.bad_range(0, 1, 0)
+}
+
+test "a pyramid and its copy can be fed differently" {
+  var original = pyramid_of([5, 900])
+  original.add_missing(5)
+  var other = copy original
+  other.add_missing(2041)
+  original.add(List.filled(2041, i16(-3)))
+  expect original.columns(0, 2048, 1, unplugged) == [column(0, 2048, -3, 900, 5)]
+  expect original.dropouts(0, 2048) == [Span { from: 2, to: 7 }]
+  expect other.columns(0, 2048, 1, unplugged) == [column(0, 2048, 5, 900, 2046)]
+  expect other.dropouts(0, 2048) == [Span { from: 2, to: 2048 }]
+}
+
+// README.md warns of this.
+test "a read that returns other readings fails no view, and hides a spike from a close one" {
+  var readings = zeros(0, 1_000_000)
+  readings[654_321] = 900
+  pyramid = pyramid_of(readings)
+  expect pyramid.columns_by_step(600_000, 660_000, 60_000, zeros)
+    == [column(600_000, 660_000, 0, 900, 0)]
+  expect pyramid.columns_by_step(654_000, 655_000, 1000, zeros)
+    == [column(654_000, 655_000, 0, 0, 0)]
+}
