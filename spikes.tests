@@ -1,23 +1,9 @@
 import random
 import ./plain
-
-fn pyramid_of(readings: [i16]) -> Pyramid {
-  var pyramid = Pyramid.new()
-  pyramid.add(readings)
-  pyramid
-}
-
-// Adds a chunk of each size in turn, and then whatever is left.
-fn pyramid_of_chunks(readings: [i16], sizes: [u16]) -> Pyramid {
-  var pyramid = Pyramid.new(), at = 0
-  for size in sizes {
-    end = min(at + size, readings.size)
-    pyramid.add(readings[at..end])
-    at = end
-  }
-
-  pyramid.add(readings[at..])
-  pyramid
+import ./tests/helpers {
+  Scale, Unplugged, add_positions, as_plain, blank, checked_patchy_view, checked_steps,
+  checked_view, column, draw, draw_from, positions_of, pyramid_of, pyramid_of_chunks,
+  pyramid_of_positions, pyramid_with_two_dropouts, ramp, two_dropouts, unplugged, zeros,
 }
 
 // All that a pyramid stores. It has no `==`, since one of its fields is only for proofs.
@@ -58,52 +44,6 @@ test "a chunk that's shared among the cores can start and end anywhere in a buck
   sizes: List<u16> = [each(1, 255, 256, 300), each(65_280, 65_535)]
   expect pyramid_of_chunks(readings, sizes).stored()
     == pyramid_of_chunks(readings, List.filled(66, 1000)).stored()
-}
-
-fn as_plain(column: Column) -> plain.Column {
-  (column.from, column.to, column.extent.map(extent => (extent.low, extent.high)), column.missing)
-}
-
-fn checked_view(pyramid: Pyramid, readings: [i16], from: Int, to: Int, width: Int) -> List<Column> {
-  checked_patchy_view(pyramid, readings.map(reading => some(reading)), from, to, width)
-}
-
-// Draws a view, and checks it against the rules and the plain version, which scans each column.
-fn checked_patchy_view(
-  pyramid: Pyramid,
-  positions: [i16?],
-  from: Int,
-  to: Int,
-  width: Int,
-) -> List<Column> {
-  var reads = 0, read_back = 0
-  columns = pyramid.columns(from, to, width, (a, b) => {
-    expect from <= a < b <= to and b - a <= 65_536
-    reads += 1
-    read_back += b - a
-    positions[a..b].map(reading => reading else panic("{a}..{b} has a missing position"))
-  })
-
-  dropouts = pyramid.dropouts(from, to).size
-  if to - from < 1024 * width {
-    expect reads <= 1 + (to - from) / 64_512 + dropouts and read_back <= 1050 * width
-  } else if from == 0 and to == pyramid.size {
-    expect reads == 0
-  } else {
-    expect reads <= 2 + dropouts and read_back <= 510
-  }
-
-  expect columns.size == width and columns[0].from == from and columns[width - 1].to == to
-  expect columns.map(as_plain) == plain.view(positions, from, to, width)
-  for i, column in columns {
-    if to - from < width { expect column.to - column.from == 1 }
-    if i == 0 { continue }
-
-    before = columns[i - 1]
-    expect column.from == before.to or (to - from < width and column.from == before.from)
-  }
-
-  columns
 }
 
 test "a small view" {
@@ -252,23 +192,16 @@ test "a recording can be viewed just before and after its upper levels catch up"
 }
 
 // Returns the ranges that a view of 300,000 readings asks to read back.
-fn reads_for(from: Int, to: Int, width: Int) -> List<(Int, Int)> {
-  var reads = List<(Int, Int)>()
-  _ = pyramid_of(List.filled(300_000, i16(0))).columns(from, to, width, (a, b) => {
-    reads.push((a, b))
-    List.filled(b - a, i16(0))
-  })
-
-  reads
+fn reads_for(from: Int, to: Int, scale: Scale) -> List<(Int, Int)> {
+  readings = zeros(0, 300_000)
+  draw_from(pyramid_of(readings), positions_of(readings), from, to, scale).reads
 }
 
 test "a wide view reads back only its ragged ends, and a close one reads large pieces" {
-  expect reads_for(0, 300_000, 100) == []
-  expect reads_for(100, 299_000, 100) == [(100, 256), (298_752, 299_000)]
-  expect reads_for(0, 100_000, 100) == [(0, 65_536), (65_000, 100_000)]
+  expect reads_for(0, 300_000, :width(100)) == []
+  expect reads_for(100, 299_000, :width(100)) == [(100, 256), (298_752, 299_000)]
+  expect reads_for(0, 100_000, :width(100)) == [(0, 65_536), (65_000, 100_000)]
 }
-
-fn zeros(from: Size, to: Size) -> List<i16> { List.filled(to - from, 0) }
 
 test "an empty range has no columns" {
   expect Pyramid.new().columns(0, 0, 80, zeros) == []
@@ -306,8 +239,6 @@ test "a short read fails the view even if the earlier ones were whole" {
   }) fails ViewError.wrong_count(asked, asked - 1)
 }
 
-data Unplugged {}
-
 test "the caller's own failure comes back from a view" {
   pyramid = pyramid_of(zeros(0, 9000))
   expect pyramid.columns(1, each(10, 9000), 2, (_, _) => fail Unplugged {}) fails Unplugged {}
@@ -315,19 +246,55 @@ test "the caller's own failure comes back from a view" {
 
 data LostRead { number: Int }
 
-// The claims can't see the calls of `read` itself, so this counts them.
-test "whichever read fails, the view stops there with that failure" {
-  pyramid = pyramid_of(zeros(0, 200_000))
-  (width, reads_needed) = each((1, 2), (100, 2), (1000, 4), (210_000, 4))
-  for failing in 1..=reads_needed {
-    var reads = 0
-    expect pyramid.columns(200, 199_000, width, (a, b) => {
-      reads += 1
-      if reads == failing { fail LostRead { number: reads } }
-      zeros(a, b)
-    }) fails LostRead { number: failing }
+// Spoils each of a view's reads in turn, in a recording of `size` zeros with some `missing`. The
+// claims can't see the calls of `read` itself, so this counts them.
+fn check_each_spoiled_read(
+  size: Size,
+  missing: [Size],
+  range: Span,
+  scale: Scale,
+  reads_needed: Size,
+) {
+  var positions = positions_of(zeros(0, size))
+  for at in missing { positions[at] = none }
+  pyramid = pyramid_of_positions(positions)
+  wanted = draw_from(pyramid, positions, range.from, range.to, scale).reads
+  expect wanted.size == reads_needed
 
-    expect reads == failing
+  for earlier, (from, to) in wanted {
+    var reads = 0
+    expect draw(pyramid, range.from, range.to, scale, (a, b) => {
+      reads += 1
+      if reads > earlier { fail LostRead { number: reads } }
+      zeros(a, b)
+    }) fails LostRead { number: earlier + 1 }
+
+    expect reads == earlier + 1
+
+    for extra in [-1, 1] {
+      reads = 0
+      expect draw(pyramid, range.from, range.to, scale, (a, b) => {
+        reads += 1
+        zeros(a, if reads > earlier { b + extra } else { b })
+      }) fails ViewError.wrong_count(to - from, to - from + extra)
+
+      expect reads == earlier + 1
+    }
+  }
+}
+
+test "whichever read fails or is the wrong size, the view stops there with that failure" {
+  for (width, reads) in [(1, 2), (100, 2), (1000, 4), (210_000, 4)] {
+    check_each_spoiled_read(200_000, [], Span { from: 200, to: 199_000 }, :width(width), reads)
+  }
+
+  // In the rest, dropouts split some of the reads.
+  for (width, reads) in [(2, 4), (100, 3)] {
+    check_each_spoiled_read(9000, [220, 8200], Span { from: 200, to: 8250 }, :width(width), reads)
+  }
+
+  for (step, reads) in [(1000, 4), (46_600, 8)] {
+    check_each_spoiled_read(140_000, [220], Span { from: 200, to: 139_900 }, :step(step), reads)
   }
 }
 
@@ -342,35 +309,6 @@ test "each error says what was wrong" {
     == "a count of missing readings has to be from 0 to 10000000000, and was -1"
   expect "{TooManyMissing { count: 6 }}"
     == "6 more missing would make the total too large: the limit is 100000000000"
-}
-
-// Adds each run of readings as one chunk, and each dropout in one report.
-fn Pyramid.add_positions(edit self, positions: [i16?]) {
-  for run in positions.chunks_by(position => position is none) {
-    if run[0] is none { @add_missing(run.size) } else { @add(run.filter_map(reading => reading)) }
-  }
-}
-
-fn pyramid_of_positions(positions: [i16?]) -> Pyramid {
-  var pyramid = Pyramid.new()
-  pyramid.add_positions(positions)
-  pyramid
-}
-
-const two_dropouts: List<i16?> = [5, 900, none, none, none, none, none, -3, 7, 6, none, none]
-
-// The pyramid of `two_dropouts`, whose first dropout is reported whole or in pieces.
-fn pyramid_with_two_dropouts(is_in_pieces: Bool) -> Pyramid {
-  if not is_in_pieces { return pyramid_of_positions(two_dropouts) }
-
-  var pyramid = pyramid_of([5, 900])
-  pyramid.add_missing(2)
-  pyramid.add_missing(0)
-  pyramid.add([])
-  pyramid.add_missing(3)
-  pyramid.add([-3, 7, 6])
-  pyramid.add_missing(2)
-  pyramid
 }
 
 test "a range's missing positions are counted, and its dropouts are cut to it" {
@@ -406,19 +344,11 @@ test "any pieces of readings and dropouts build the same pyramid" (seed: u64, si
   var pyramid = Pyramid.new(), rng = random.new(seed)
   while pyramid.size < size {
     end = min(pyramid.size + rng.below(2 << rng.below(12)), size)
-    pyramid.add_positions(positions[pyramid.size..end])
+    add_positions(edit pyramid, positions[pyramid.size..end])
   }
 
   expect pyramid.stored() == pyramid_of_positions(positions).stored()
 }
-
-fn column(from: Size, to: Size, low: i16, high: i16, missing: Size) -> Column {
-  Column { from, to, extent: Extent { low, high }, missing }
-}
-
-fn blank(from: Size, to: Size) -> Column { Column { from, to, extent: none, missing: to - from } }
-
-fn unplugged(_from: Size, _to: Size) -> List<i16> { fail Unplugged {} }
 
 test "a column shows the readings that arrived, and counts those that didn't" {
   pyramid = pyramid_with_two_dropouts(each(false, true))
@@ -435,24 +365,6 @@ test "a view of a dropout needs no read, and a bad read beside one fails the vie
 
   // The two reads would add up to the right count.
   expect pyramid.columns(0, 12, 4, (a, b) => zeros(b - a, 5)) fails ViewError.wrong_count(2, 3)
-}
-
-test "whichever part of a split read fails, the view stops there with that failure" {
-  var positions = List.filled(9000, some(i16(0)))
-  positions[220] = none
-  positions[8200] = none
-  pyramid = pyramid_of_positions(positions)
-  (width, reads_needed) = each((2, 4), (100, 3))
-  for failing in 1..=reads_needed {
-    var reads = 0
-    expect pyramid.columns(200, 8250, width, (a, b) => {
-      reads += 1
-      if reads == failing { fail LostRead { number: reads } }
-      zeros(a, b)
-    }) fails LostRead { number: failing }
-
-    expect reads == failing
-  }
 }
 
 test "no value is set aside to mean missing" {
@@ -496,8 +408,10 @@ test "every view of every pattern of dropouts in a tiny recording matches a plai
     positions =
       List.filled_by(6, i => if (pattern >> i) & 1 == 1 { none } else { some(readings[i]) })
     pyramid = pyramid_of_positions(positions)
-    for to in 1..=6 {
-      for from in 0..to {
+    for to in 0..=6 {
+      for from in 0..=to {
+        for step in 1..=7 { _ = checked_steps(pyramid, positions, from, to, step) }
+        if from == to { continue }
         for width in 1..=13 { _ = checked_patchy_view(pyramid, positions, from, to, width) }
       }
     }
@@ -508,7 +422,7 @@ test "views of a growing recording with dropouts match a plain scan at any zoom"
   var rng = random.new(~seed), pyramid = Pyramid.new()
   positions = plain.patchy(1 + rng.below(1 << (8 + rng.below(10))), seed)
   for piece in positions.chunks(1 + positions.size / 4) {
-    pyramid.add_positions(piece)
+    add_positions(edit pyramid, piece)
     from = rng.below(pyramid.size)
     to = from + 1 + rng.below(pyramid.size - from)
     for (a, b) in [(from, to), (from, pyramid.size), (0, pyramid.size)] {
@@ -518,7 +432,7 @@ test "views of a growing recording with dropouts match a plain scan at any zoom"
 }
 
 test "a close view matches a plain scan wherever a dropout lies among its pieces" {
-  var positions = plain.jagged(140_000, 12).map(reading => some(reading))
+  var positions = positions_of(plain.jagged(140_000, 12))
   (from, to) =
     each((0, 1), (65_535, 65_536), (65_536, 65_537), (60_000, 135_000), (139_999, 140_000))
   for at in from..to { positions[at] = none }
@@ -543,7 +457,7 @@ test "the upper levels catch up in the middle of a dropout" {
   for at in 800_000..1_100_000 { positions[at] = none }
   var pyramid = Pyramid.new()
   for size in [1_100_000, 1_300_000] {
-    pyramid.add_positions(positions[pyramid.size..size])
+    add_positions(edit pyramid, positions[pyramid.size..size])
     for (from, width) in [(0, 400), (77, 50), (0, 4)] {
       _ = checked_patchy_view(pyramid, positions, from, size, width)
     }
@@ -560,26 +474,6 @@ test "a caller who stores only what arrived finds its place by the count" {
   })
 
   expect columns.map(as_plain) == plain.view(two_dropouts, 0, 12, 4)
-}
-
-// Draws a view by step, and checks it against the limits on reads and the plain version.
-fn checked_steps(
-  pyramid: Pyramid,
-  positions: [i16?],
-  from: Int,
-  to: Int,
-  step: Int,
-) -> List<Column> {
-  var read_back = 0
-  columns = pyramid.columns_by_step(from, to, step, (a, b) => {
-    expect from <= a < b <= to and b - a <= 65_536
-    read_back += b - a
-    positions[a..b].map(reading => reading else panic("{a}..{b} has a missing position"))
-  })
-
-  expect read_back <= if step < 1024 { to - from } else { 256 * columns.size + 254 }
-  expect columns.map(as_plain) == plain.view_by_step(positions, from, to, step)
-  columns
 }
 
 test "a view by step has a column for each step" {
@@ -608,7 +502,7 @@ test "a pan can change a column that's cut to the range, but not a whole step" {
 test "adding to the recording leaves the steps in view as they were" {
   var pyramid = pyramid_of_positions(two_dropouts)
   more: List<i16?> = [none, 20, -20, 1]
-  pyramid.add_positions(more)
+  add_positions(edit pyramid, more)
   expect checked_steps(pyramid, two_dropouts + more, 4, 16, 4)
     == [column(4, 8, -3, -3, 3), column(8, 12, 6, 7, 2), column(12, 16, -20, 20, 1)]
 }
@@ -650,51 +544,6 @@ test "steps within a dropout need no read, and a failed read elsewhere fails the
   expect pyramid.columns_by_step(0, 12, 4, unplugged) fails Unplugged {}
 }
 
-test "whichever read fails or is the wrong size, a view by step stops there" {
-  var positions = List.filled(140_000, some(i16(0)))
-  positions[220] = none
-  pyramid = pyramid_of_positions(positions)
-  step = each(1000, 46_600)
-  var sizes = List<Size>()
-  _ = pyramid.columns_by_step(200, 139_900, step, (a, b) => {
-    sizes.push(b - a)
-    zeros(a, b)
-  })
-
-  for earlier, asked in sizes {
-    var reads = 0
-    expect pyramid.columns_by_step(200, 139_900, step, (a, b) => {
-      reads += 1
-      if reads > earlier { fail LostRead { number: reads } }
-      zeros(a, b)
-    }) fails LostRead { number: earlier + 1 }
-
-    for extra in [-1, 1] {
-      reads = 0
-      expect pyramid.columns_by_step(200, 139_900, step, (a, b) => {
-        reads += 1
-        zeros(a, if reads > earlier { b + extra } else { b })
-      }) fails ViewError.wrong_count(asked, asked + extra)
-
-      expect reads == earlier + 1
-    }
-  }
-}
-
-test "every view by step of every pattern of dropouts in a tiny recording matches a plain scan" {
-  readings: List<i16> = [0, 32_767, -1, -32_768, 7, 2]
-  for pattern in 0..64 {
-    positions =
-      List.filled_by(6, i => if (pattern >> i) & 1 == 1 { none } else { some(readings[i]) })
-    pyramid = pyramid_of_positions(positions)
-    for to in 0..=6 {
-      for from in 0..=to {
-        for step in 1..=7 { _ = checked_steps(pyramid, positions, from, to, step) }
-      }
-    }
-  }
-}
-
 // The readings rise steadily, so a column that's off by one reading gets another answer.
 test "steps and ranges on either side of a bucket's edge match a plain scan" {
   positions = List.filled_by(each(10_240, 10_241, 10_495), i => some(i16(i)))
@@ -713,7 +562,7 @@ test "no whole step changes as a growing recording is panned" (seed: u64) {
   positions = plain.patchy(1 + rng.below(1 << (8 + rng.below(10))), seed)
   step = 1 + rng.below(1 << rng.below(17))
   for piece in positions.chunks(1 + positions.size / 4) {
-    pyramid.add_positions(piece)
+    add_positions(edit pyramid, piece)
     from = rng.below(pyramid.size)
     for (a, b) in [(from / 2, from + rng.below(pyramid.size - from)), (from, pyramid.size)] {
       for shown in checked_steps(pyramid, positions, a, b, step) {
@@ -724,27 +573,16 @@ test "no whole step changes as a growing recording is panned" (seed: u64) {
 }
 
 test "small steps match a plain scan wherever a dropout lies among their pieces" {
-  var positions = plain.jagged(140_000, 14).map(reading => some(reading))
+  var positions = positions_of(plain.jagged(140_000, 14))
   (from, to) = each((0, 0), (65_535, 65_537), (60_000, 135_000))
   for at in from..to { positions[at] = none }
   _ = checked_steps(pyramid_of_positions(positions), positions, 3, 139_999, each(1, 256, 1023))
 }
 
-// Returns the ranges that a view by step of 300,000 readings asks to read back.
-fn reads_by_step(from: Int, to: Int, step: Int) -> List<(Int, Int)> {
-  var reads = List<(Int, Int)>()
-  _ = pyramid_of(zeros(0, 300_000)).columns_by_step(from, to, step, (a, b) => {
-    reads.push((a, b))
-    zeros(a, b)
-  })
-
-  reads
-}
-
 test "small steps are read in large pieces, and large ones only where they split a bucket" {
-  expect reads_by_step(500, 100_000, 1000) == [(500, 65_000), (65_000, 100_000)]
-  expect reads_by_step(0, 300_000, 200_000) == [(199_936, 200_000), (200_000, 200_192)]
-  expect reads_by_step(0, 300_000, 1024) == []
+  expect reads_for(500, 100_000, :step(1000)) == [(500, 65_000), (65_000, 100_000)]
+  expect reads_for(0, 300_000, :step(200_000)) == [(199_936, 200_000), (200_000, 200_192)]
+  expect reads_for(0, 300_000, :step(1024)) == []
 }
 
 // No read is needed to refuse a view, so these use one that always fails.
@@ -827,36 +665,24 @@ test "a read that can fail in many ways has each caught as it was" (problem: Rea
   panic("the view didn't fail")
 }
 
-// Each reading equals its position.
-fn ramp(from: Size, to: Size) -> List<i16> { List.filled_by(to - from, i => i16(from + i)) }
-
 test "columns that would meet halfway between two edges of buckets meet at the later one" {
-  pyramid = pyramid_of(ramp(0, 2304))
-  expect pyramid.columns(0, 2304, 2, unplugged)
-    == [column(0, 1280, 0, 1279, 0), column(1280, 2304, 1280, 2303, 0)]
+  (pyramid, positions) = (pyramid_of(ramp(0, 2304)), positions_of(ramp(0, 2304)))
+  whole = draw_from(pyramid, positions, 0, 2304, :width(2))
+  expect whole.columns == [column(0, 1280, 0, 1279, 0), column(1280, 2304, 1280, 2303, 0)]
+  expect whole.reads == []
 
-  var reads = List<(Int, Int)>()
-  expect pyramid.columns(0, 2303, 2, (a, b) => {
-    reads.push((a, b))
-    ramp(a, b)
-  }) == [column(0, 1024, 0, 1023, 0), column(1024, 2303, 1024, 2302, 0)]
-
-  expect reads == [(2048, 2303)]
+  shorter = draw_from(pyramid, positions, 0, 2303, :width(2))
+  expect shorter.columns == [column(0, 1024, 0, 1023, 0), column(1024, 2303, 1024, 2302, 0)]
+  expect shorter.reads == [(2048, 2303)]
 }
 
 test "a step of 1,024 reads back only its ragged ends, and one of 1,023 reads the whole range" {
-  step = each(1024, 1023)
-  var reads = List<(Int, Int)>()
-  columns = pyramid_of(ramp(0, 2304)).columns_by_step(1000, 2100, step, (a, b) => {
-    reads.push((a, b))
-    ramp(a, b)
-  })
-
-  expect columns == [(1000, step), (step, 2 * step), (2 * step, 2100)].map(((from, to)) => {
+  (readings, step) = (ramp(0, 2304), each(1024, 1023))
+  drawn = draw_from(pyramid_of(readings), positions_of(readings), 1000, 2100, :step(step))
+  expect drawn.reads == if step == 1024 { [(1000, 1024), (2048, 2100)] } else { [(1000, 2100)] }
+  expect drawn.columns == [(1000, step), (step, 2 * step), (2 * step, 2100)].map(((from, to)) => {
     column(from, to, i16(from), i16(to - 1), 0)
   })
-
-  expect reads == if step == 1024 { [(1000, 1024), (2048, 2100)] } else { [(1000, 2100)] }
 }
 
 test "a wide column whose one reading is the greatest or the least isn't taken to be blank" {
