@@ -2,9 +2,9 @@
 // it's missing. Claims are written in these terms, and none of this is built.
 
 import ./extents { Extent, bucket_size }
-import ./layout { Span }
 import ./levels
 import ./scans { both, joined, pair_of, scanned }
+import ./spans { Span }
 
 part proofs/arrivals
 

@@ -1,7 +1,7 @@
 // Keeps track of which positions are missing. Each question takes a binary search or two.
 
 import ./arrivals
-import ./layout { Span }
+import ./spans { Span }
 
 part proofs/dropouts
 

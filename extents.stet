@@ -234,14 +234,14 @@ inline fn ragged_row(readings: [i16], from: Size, to: Size) -> Row {
   rows.paired(rows.only(lows, first, end, nothing.low), rows.only(highs, first, end, nothing.high))
 }
 
-// Like `bucket_row`, for the run from..to, which has `step` readings or one more.
-pub inline fn few_readings_row(readings: [i16], from: Size, to: Size, step: i16) -> Row {
+// Like `bucket_row`, for the run from..to, which has `least` readings or one more.
+pub inline fn few_readings_row(readings: [i16], from: Size, to: Size, least: i16) -> Row {
   require from + lanes <= readings.size, 0 < to <= readings.size
-  claim if 0 < step < lanes and step <= to - from <= step + 1 {
+  claim if 0 < least < lanes and least <= to - from <= least + 1 {
     joined(result) == scanned(readings[from..to])
   }
 
-  row = rows.padded(rows.load(readings, from), step, readings[to - 1])
+  row = rows.padded(rows.load(readings, from), least, readings[to - 1])
   rows.paired(row, row)
 }
 

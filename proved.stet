@@ -2,11 +2,12 @@
 // only here for its proofs, and the package's users can't import it.
 
 import ./arrivals { arrived }
-import ./layout { Layout, Span }
 import ./scans
+import ./spans { Span }
 import ./spikes { Column, Pyramid, ViewError }
 import ./steps { Steps }
 import ./views
+import ./width_layout { WidthLayout }
 
 part proofs/proved
 
@@ -37,7 +38,7 @@ pub fn view(positions: [i16?], pieces: [Piece], from: Size, to: Size, width: Int
   proved require are_pieces_of(pieces, positions)
   claim never panics
   claim succeeds and result.size == width and views.covers(result, from, to)
-  claim succeeds and views.is_laid_out(result, Layout.new(from, to, width))
+  claim succeeds and views.is_laid_out(result, WidthLayout.new(from, to, width))
   claim succeeds and every column in result { matches_a_scan(column, positions) }
   claim succeeds and every column in result { is_honest(column, positions) }
 
@@ -177,8 +178,8 @@ pub fn view_with_spike(
   view(positions, pieces, from, to, width)
 }
 
-// A view by step always succeeds too. Its columns cover the range, meet exactly at the multiples of
-// the step, and show what a plain scan would.
+// A view by step succeeds too, within the limit on columns. Its columns cover the range, meet
+// exactly at the multiples of the step, and show what a plain scan would.
 pub fn view_by_step(
   positions: [i16?],
   pieces: [Piece],

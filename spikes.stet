@@ -9,15 +9,16 @@ must only panic explicitly
 import ./arrivals { all_arrived, arrived, dropouts_starting, extent_in, missing_in }
 import ./dropouts { Dropouts }
 import ./extents { bucket_size }
-import ./layout { Layout }
 import ./levels { Levels }
 import ./scans
+import ./spans
 import ./steps { Steps }
 import ./sweeps
 import ./views {
   are_exact, are_steps, are_unmarked, covers, follows, is_exact, is_laid_out, is_ragged_end,
   reads_back, steps_touched,
 }
+import ./width_layout { WidthLayout }
 
 part proofs/spikes
 
@@ -39,7 +40,7 @@ pub const max_missing = 10_000_000_000
 pub const max_total_missing = 100_000_000_000
 
 // The positions `from`..`to`, where `to` is the one after the last.
-pub type Span = layout.Span
+pub type Span = spans.Span
 
 // The `low` and the `high` of some readings.
 pub type Extent = extents.Extent
@@ -106,14 +107,14 @@ pub type Pyramid {
   levels: Levels,
   // The extent of the newest readings, which don't yet fill a bucket.
   unfinished: Extent,
-  missing: Dropouts,
+  all_dropouts: Dropouts,
   // Each position's reading, or none if it's missing. Only claims can see it, and it takes no
   // memory.
   pub readonly positions: ProofOnly<List<i16?>>,
 }
   claim @size == @positions.size
   claim arrivals.has_buckets_of(@levels.lowest(), @unfinished, @positions)
-  claim @missing.describe(@positions)
+  claim @all_dropouts.describe(@positions)
 
   // Missing positions take memory, though the caller supplies nothing for them.
   claim missing_in(@positions, 0, @positions.size) <= 100_000_000_000
@@ -125,7 +126,7 @@ pub fn Pyramid.new() -> Pyramid {
     size: 0,
     levels: Levels.new(),
     unfinished: extents.nothing,
-    missing: Dropouts.new(),
+    all_dropouts: Dropouts.new(),
     positions: proof_only([]),
   }
 }
@@ -173,8 +174,8 @@ pub fn Pyramid.add_missing(edit self, count: Int) fails BadCount | TooManyMissin
   if not (0 <= count <= max_missing) { fail BadCount { count } }
   if count == 0 { return }
 
-  proof @missing.total_is_exact(@positions, 0, @size)
-  if @missing.count_all() + count > max_total_missing { fail TooManyMissing { count } }
+  proof @all_dropouts.total_is_exact(@positions, 0, @size)
+  if @all_dropouts.count_all() + count > max_total_missing { fail TooManyMissing { count } }
 
   spec before = self
   buckets = (@size % bucket_size + count) / bucket_size
@@ -183,7 +184,7 @@ pub fn Pyramid.add_missing(edit self, count: Int) fails BadCount | TooManyMissin
     @unfinished = extents.nothing
   }
 
-  @missing.add(@size, @size + count)
+  @all_dropouts.add(@size, @size + count)
   @positions = proof_only(@positions + arrivals.absent(count))
   @size += count
   proof arrivals.buckets_after_dropout(
@@ -212,8 +213,8 @@ pub fn Pyramid.count_missing(self, from: Int, to: Int) -> Size fails ViewError {
   @check_range(from, to)
 
   // The dropouts' totals agree with a count of the positions.
-  proof @missing.total_is_exact(@positions, from, to)
-  @missing.count(from, to)
+  proof @all_dropouts.total_is_exact(@positions, from, to)
+  @all_dropouts.count(from, to)
 }
 
 // Returns the dropouts in from..to, in order and cut to that range. No two of them touch.
@@ -230,7 +231,7 @@ pub fn Pyramid.dropouts(self, from: Int, to: Int) -> List<Span> fails ViewError 
   claim terminates
 
   @check_range(from, to)
-  @missing.within(from, to)
+  @all_dropouts.within(from, to)
 }
 
 inline fn Pyramid.check_range(self, from: Int, to: Int) fails ViewError {
@@ -278,7 +279,7 @@ pub fn Pyramid.columns<E>(
   }
 
   claim if succeeds and from < to { covers(result, from, to) }
-  claim if succeeds and from < to { is_laid_out(result, Layout.new(from, to, width)) }
+  claim if succeeds and from < to { is_laid_out(result, WidthLayout.new(from, to, width)) }
 
   // Each has the low, high and missing count that a plain scan would find. The first claim covers
   // any `read`, such as one from a file. The second is what a caller's own proof can use.
@@ -313,8 +314,12 @@ pub fn Pyramid.columns<E>(
   if from == to { return [] }
   if width > max_columns { fail ViewError.too_many_columns(width) }
 
-  layout = Layout.new(from, to, width)
-  columns = if layout.grid == 1 { @close_view(layout, read) } else { @wide_view(layout, read) }
+  layout = WidthLayout.new(from, to, width)
+  columns = if layout.grid == 1 {
+    @close_by_width(layout, read)
+  } else {
+    @wide_by_width(layout, read)
+  }
 
   proof layout_covers_its_range(layout, columns)
   columns
@@ -394,14 +399,18 @@ pub fn Pyramid.columns_by_step<E>(
   steps = Steps.new(from, to, step)
   if steps.count() > max_columns { fail ViewError.too_many_columns(steps.count()) }
 
-  columns = if step < min_wide_step { @close_steps(steps, read) } else { @wide_steps(steps, read) }
+  columns = if step < min_wide_step {
+    @close_by_step(steps, read)
+  } else {
+    @wide_by_step(steps, read)
+  }
 
   proof steps_cover_their_range(steps, columns)
   columns
 }
 
 // Scans the raw readings, in pieces of as many columns as fit in one read.
-fn Pyramid.close_steps<E>(
+fn Pyramid.close_by_step<E>(
   self,
   steps: Steps,
   read: fn(Size, Size) -> List<i16> fails E,
@@ -453,7 +462,7 @@ fn Pyramid.close_steps<E>(
 }
 
 // Takes each column from the levels, and reads back only the buckets that its ends split.
-fn Pyramid.wide_steps<E>(
+fn Pyramid.wide_by_step<E>(
   self,
   steps: Steps,
   read: fn(Size, Size) -> List<i16> fails E,
@@ -503,11 +512,11 @@ fn Pyramid.count_missing_in_each(self, spans: [Span]) -> List<Size> {
     result[i] == missing_in(@positions, spans[i].from, spans[i].to)
   }
 
-  totals = @missing.missing_before_each([spans[0].from] + spans.map(span => span.to))
+  totals = @all_dropouts.missing_before_each([spans[0].from] + spans.map(span => span.to))
   prove every i in 0..spans.size {
     totals[i + 1] - totals[i] == missing_in(@positions, spans[i].from, spans[i].to)
   } by {
-    @missing.total_is_exact(@positions, spans[i].from, spans[i].to)
+    @all_dropouts.total_is_exact(@positions, spans[i].from, spans[i].to)
   }
 
   List.filled_by(spans.size, i => Size(totals[i + 1] - totals[i]))
@@ -546,9 +555,9 @@ fn Pyramid.column<E>(
 
 // Takes most columns from one level. The first and the last few are looked up one at a time, as are
 // any that the level hasn't caught up with.
-fn Pyramid.wide_view<E>(
+fn Pyramid.wide_by_width<E>(
   self,
-  layout: Layout,
+  layout: WidthLayout,
   read: fn(Size, Size) -> List<i16> fails E,
 ) -> List<Column> fails ViewError | E {
   require layout.grid > 1
@@ -607,18 +616,19 @@ fn Pyramid.wide_view<E>(
 }
 
 // The levels don't know how much is missing, so this completes the columns that came from them.
-fn Pyramid.mark_missing(self, layout: Layout, edit columns: [Column]) {
+fn Pyramid.mark_missing(self, layout: WidthLayout, edit columns: [Column]) {
   proved require layout.grid > 1, is_laid_out(columns, layout), layout.to <= @size
   claim is_laid_out(columns, layout)
   claim if are_unmarked(old columns, @positions) { are_exact(columns, @positions) }
 
   proof layout_covers_its_range(layout, columns)
   proof @columns_share_the_missing(layout, columns)
-  if @missing.count(layout.from, layout.to) == 0 { return }
+  if @all_dropouts.count(layout.from, layout.to) == 0 { return }
 
-  totals = @missing.missing_before_each([layout.from] + columns.map(column => column.to))
+  totals = @all_dropouts.missing_before_each([layout.from] + columns.map(column => column.to))
   prove every j in 0..columns.size {
-    totals[j] == @missing.total(columns[j].from) and totals[j + 1] == @missing.total(columns[j].to)
+    totals[j] == @all_dropouts.total(columns[j].from)
+      and totals[j + 1] == @all_dropouts.total(columns[j].to)
   }
 
   for i, edit column in columns {
@@ -701,9 +711,9 @@ fn Pyramid.extent<E>(self, span: Span, read: fn(Size, Size) -> List<i16> fails E
 }
 
 // Scans the raw readings, which it reads a piece at a time.
-fn Pyramid.close_view<E>(
+fn Pyramid.close_by_width<E>(
   self,
-  layout: Layout,
+  layout: WidthLayout,
   read: fn(Size, Size) -> List<i16> fails E,
 ) -> List<Column> fails ViewError | E {
   spec most_reads = 1
@@ -752,7 +762,7 @@ fn Pyramid.close_view<E>(
 // Adds the next columns, for as long as they lie within `max_read` positions.
 fn Pyramid.scan_piece<E>(
   self,
-  layout: Layout,
+  layout: WidthLayout,
   read: fn(Size, Size) -> List<i16> fails E,
   edit columns: List<Column>,
 ) fails ViewError | E {
@@ -854,8 +864,8 @@ fn Pyramid.count_arrived(self, from: Size, to: Size) -> Size {
   proved require from <= to <= @size
   claim result == arrived(@positions[from..to]).size
 
-  proof @missing.total_is_exact(@positions, from, to)
-  to - from - @missing.count(from, to)
+  proof @all_dropouts.total_is_exact(@positions, from, to)
+  to - from - @all_dropouts.count(from, to)
 }
 
 // Returns the readings that arrived in from..to, with one read for each run of them.
@@ -873,7 +883,7 @@ fn Pyramid.read_arrived<E>(
   claim if succeeds and reads_were_true(@positions) { result == arrived(@positions[from..to]) }
   claim if reads_back(read, @positions) { succeeds and result == arrived(@positions[from..to]) }
 
-  spans = @missing.within(from, to)
+  spans = @all_dropouts.within(from, to)
   prove arrivals.are_dropouts_of(spans, @positions, from, to)
   var readings = List<i16>(), at = from
   for i, dropout in spans {

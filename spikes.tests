@@ -9,7 +9,7 @@ import ./tests/helpers {
 
 // All that a pyramid stores. It has no `==`, since one of its fields is only for proofs.
 fn Pyramid.stored(self) -> (Size, Levels, Extent, Dropouts) {
-  Pyramid { size, levels, unfinished, missing, positions: _ } = self
+  Pyramid { size, levels, unfinished, all_dropouts: missing, positions: _ } = self
   (size, levels, unfinished, missing)
 }
 

@@ -2,7 +2,7 @@
 
 must not panic
 
-import ./layout { Span }
+import ./spans { Span }
 
 part proofs/steps
 

@@ -1,19 +1,24 @@
-// The loops that make a view's columns. Each adds to the columns that have been made so far.
+// The loops that make the columns of a view by width. Each adds to those made so far.
 
 import cpu/simd512
 import ./extents { Extent }
-import ./layout { Layout }
 import ./rows { Row, lanes }
 import ./scans { joined, scanned }
 import ./spikes { Column }
 import ./views { follows, shows }
 import ./walks { Walk }
+import ./width_layout { WidthLayout }
 
 part proofs/sweeps
 
 // Adds the next columns, for as long as they lie within a piece of the readings. The piece starts
 // where the next column does, which is at `origin`.
-pub simd fn over_readings(piece: [i16], origin: Size, layout: Layout, edit columns: List<Column>) {
+pub simd fn over_readings(
+  piece: [i16],
+  origin: Size,
+  layout: WidthLayout,
+  edit columns: List<Column>,
+) {
   require layout.grid == 1, columns.size < layout.width
   require origin == layout.column(columns.size).from, origin + piece.size <= layout.to
   claim has_swept(layout, columns, old columns, piece, origin)
@@ -25,7 +30,7 @@ pub simd fn over_readings(piece: [i16], origin: Size, layout: Layout, edit colum
   simd512.enable()
   end = origin + piece.size
   var walk = Walk.new(layout, columns.size)
-  if walk.step == 0 {
+  if walk.per_column == 0 {
     for _ in columns.size..layout.width {
       invariant walk.layout == layout and walk.index == columns.size and walk.at >= origin
       invariant has_swept(layout, columns, old columns, piece, origin)
@@ -39,8 +44,8 @@ pub simd fn over_readings(piece: [i16], origin: Size, layout: Layout, edit colum
     return
   }
 
-  // A column has `step` readings, or one more.
-  if walk.step == 1 {
+  // A column has `per_column` readings, or one more.
+  if walk.per_column == 1 {
     while walk.at + 2 <= end {
       invariant walk.layout == layout and walk.index == columns.size and walk.at >= origin
       invariant has_swept(layout, columns, old columns, piece, origin)
@@ -51,10 +56,10 @@ pub simd fn over_readings(piece: [i16], origin: Size, layout: Layout, edit colum
       extent = Extent { low: min(first, last), high: max(first, last) }
       columns.push(Column { from, to, extent })
     }
-  } else if walk.step < lanes {
-    step = i16(walk.step)
+  } else if walk.per_column < lanes {
+    per_column = i16(walk.per_column)
     by_fours(edit walk, end - lanes, 1, edit columns, (from, to) => {
-      extents.few_readings_row(piece, from - origin, to - origin, step)
+      extents.few_readings_row(piece, from - origin, to - origin, per_column)
     })
 
     // Each column has the size that its row was made for. These steps also spare a long search to
@@ -64,8 +69,8 @@ pub simd fn over_readings(piece: [i16], origin: Size, layout: Layout, edit colum
     } by {
       layout.even_boundaries_step(i)
       (from, to) = (columns[i].from - origin, columns[i].to - origin)
-      prove 0 <= from and step <= to - from <= step + 1 and to <= piece.size - lanes
-      prove shows(columns[i], joined(extents.few_readings_row(piece, from, to, step)))
+      prove 0 <= from and per_column <= to - from <= per_column + 1 and to <= piece.size - lanes
+      prove shows(columns[i], joined(extents.few_readings_row(piece, from, to, per_column)))
     }
   } else {
     by_fours(edit walk, end, 1, edit columns, (from, to) => {
@@ -97,7 +102,7 @@ pub simd fn over_readings(piece: [i16], origin: Size, layout: Layout, edit colum
 
 // Adds the next columns from the level whose buckets are the size of the layout's grid. It leaves
 // the last few before the end of the level or of the range.
-pub simd fn over_buckets(level: [i16], layout: Layout, edit columns: List<Column>) {
+pub simd fn over_buckets(level: [i16], layout: WidthLayout, edit columns: List<Column>) {
   require layout.grid > 1, 0 < columns.size < layout.width
   proved require level.size / 2 * layout.grid <= 1 << 56
   claim follows(layout, columns, old columns) and columns.size < layout.width
@@ -110,7 +115,7 @@ pub simd fn over_buckets(level: [i16], layout: Layout, edit columns: List<Column
   shift = grid.trailing_zeros() - 1
   end = min(layout.to - 1, (level.size - lanes) / 2 * grid)
   var walk = Walk.new(layout, columns.size)
-  if walk.step < rows.pairs_per_row * grid {
+  if walk.per_column < rows.pairs_per_row * grid {
     proof columns_are_runs(layout, level.size, shift, end, 0, lanes)
     by_fours(edit walk, end, grid, edit columns, (from, to) => {
       prove is_run(from, to, shift, level.size, 0, lanes)
@@ -142,7 +147,7 @@ inline fn by_fours(
   edit columns: List<Column>,
   row_of: fn(Size, Size) -> Row,
 ) {
-  require walk.step > 0, grid.is_power_of_two()
+  require walk.per_column > 0, grid.is_power_of_two()
   proved require walk.index == columns.size, grid == walk.layout.grid, end <= walk.layout.to
   proved require grid == 1 or (columns.size > 0 and end < walk.layout.to)
   claim walk.layout == old walk.layout and walk.index == columns.size and walk.at >= old walk.at
@@ -154,7 +159,7 @@ inline fn by_fours(
       and shows(columns[i], joined(row_of(columns[i].from, columns[i].to)))
   }
 
-  last_start = end - 4 * (walk.step + 1)
+  last_start = end - 4 * (walk.per_column + 1)
   while walk.at <= last_start {
     invariant walk.layout == old walk.layout
       and walk.index == columns.size
@@ -202,14 +207,14 @@ inline fn by_fours(
 
 inline fn nearest(at: Size, grid: Size) -> Size {
   require grid.is_power_of_two()
-  claim result == layout.nearest_multiple(at, grid)
+  claim result == width_layout.nearest_multiple(at, grid)
 
   (at + grid / 2) & ~(grid - 1)
 }
 
 // The new columns follow the layout, and each is what a plain scan of the piece would find.
 pub spec fn has_swept(
-  layout: Layout,
+  layout: WidthLayout,
   columns: [Column],
   before: [Column],
   piece: [i16],

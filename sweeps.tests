@@ -3,7 +3,7 @@
 import ./plain
 
 test "a sweep over readings takes every column that fits in its piece, and no other" {
-  layout = Layout.new(7, 7 + each(20, 50, 70, 160, 1590, 1610, 5000), 50)
+  layout = WidthLayout.new(7, 7 + each(20, 50, 70, 160, 1590, 1610, 5000), 50)
   readings = plain.jagged(layout.to, 1)
   middle = layout.to * 2 / 3
 
@@ -17,7 +17,7 @@ test "a sweep over readings takes every column that fits in its piece, and no ot
 }
 
 test "a sweep over buckets stops short of the level's end and the last column" {
-  layout = Layout.new(100, each(4, 15, 16, 40) * 256 * 30 + 3000, 30)
+  layout = WidthLayout.new(100, each(4, 15, 16, 40) * 256 * 30 + 3000, 30)
   buckets = layout.to / 256 + each(-50, 0, 50)
   var columns = [Column { from: 100, to: layout.column(0).to, extent: none }].list()
   over_buckets(plain.jagged(2 * buckets, 2), layout, edit columns)

@@ -2,13 +2,13 @@
 
 import ./arrivals { all_arrived, arrived, extent_in }
 import ./extents { Extent }
-import ./layout { Layout }
 import ./scans { scanned }
 import ./spikes { Column }
 import ./steps { Steps }
+import ./width_layout { WidthLayout }
 
 // The columns go from one end of the range to the other, in order, and none is empty. Each starts
-// where the one before it ends, or if there are too few readings, may show the same one again.
+// where the one before it ends, or if there are too few positions, may show the same one again.
 pub spec fn covers(columns: [Column], from: Int, to: Int) -> Bool {
   is_crowded = to - from < columns.size
   columns.size > 0
@@ -69,12 +69,12 @@ pub spec fn shows(column: Column, extent: Extent) -> Bool {
 }
 
 // These are all of the layout's columns.
-pub spec fn is_laid_out(columns: [Column], layout: Layout) -> Bool {
+pub spec fn is_laid_out(columns: [Column], layout: WidthLayout) -> Bool {
   follows(layout, columns, []) and columns.size == layout.width
 }
 
 // The columns that were there are unchanged, and each new one covers what the layout says.
-pub spec fn follows(layout: Layout, columns: [Column], before: [Column]) -> Bool {
+pub spec fn follows(layout: WidthLayout, columns: [Column], before: [Column]) -> Bool {
   before.size <= columns.size <= layout.width
     and columns[..before.size] == before
     and every i in before.size..columns.size {

@@ -10,7 +10,7 @@ fn main() {
     "most-steps" => check_most_steps()
     "most-wide-steps" => check_most_wide_steps()
     "jumping-clock" => check_jumping_clock()
-    "longest-dropout" => check_longest_dropout()
+    "touching-reports" => check_touching_reports()
     else => panic("there's no such check")
   }
 }
@@ -114,7 +114,7 @@ fn check_jumping_clock() {
 }
 
 // Reports that touch make one dropout, and all of them count toward the total.
-fn check_longest_dropout() {
+fn check_touching_reports() {
   var pyramid = Pyramid.new()
   for _ in 0..9 { pyramid.add_missing(10_000_000_000) }
   pyramid.add_missing(9_999_999_995)

@@ -24,7 +24,7 @@ fn main() {
   check_steps(even, 0, recording.size, 1000)
   check_while_growing()
   check_past_32_bits()
-  check_longest_dropout()
+  check_views_of_the_largest_report()
   check_a_million_dropouts()
 }
 
@@ -151,7 +151,7 @@ data UnwantedRead { from: Size, to: Size }
 
 fn no_reads(from: Size, to: Size) -> List<i16> { fail UnwantedRead { from, to } }
 
-fn check_longest_dropout() {
+fn check_views_of_the_largest_report() {
   var pyramid = Pyramid.new()
   pyramid.add([4])
   pyramid.add_missing(10_000_000_000)
@@ -159,19 +159,19 @@ fn check_longest_dropout() {
 
   size = 10_000_000_002
   if pyramid.size != size or pyramid.dropouts(0, size) != [Span { from: 1, to: 10_000_000_001 }] {
-    panic("the longest dropout is in the wrong place")
+    panic("the largest report's dropout is in the wrong place")
   }
 
   whole = Column { from: 0, to: size, extent: Extent { low: 4, high: 9 }, missing: 10_000_000_000 }
   if pyramid.columns(0, size, 1, no_reads) != [whole] {
-    panic("the longest dropout's view is wrong")
+    panic("the largest report's view is wrong")
   }
 
   minutes = pyramid.columns_by_step(0, size, 60_000, no_reads)
   check_boundaries(minutes, 0, size, 60_000)
   if minutes.filter_map(minute => minute.extent?.high) != [4, 9]
       or minutes.sum(minute => minute.missing) != 10_000_000_000 {
-    panic("the longest dropout's view by step is wrong")
+    panic("the largest report's view by step is wrong")
   }
 }
 

@@ -27,8 +27,8 @@ proof fn exact_column_is_honest(column: Column, positions: [i16?]) {
 
 // A range has only one list of dropouts. This says so of its first `count`.
 proof fn dropouts_are_unique(
-  one: [layout.Span],
-  other: [layout.Span],
+  one: [Span],
+  other: [Span],
   positions: [i16?],
   from: Int,
   to: Int,
@@ -53,8 +53,8 @@ proof fn dropouts_are_unique(
 }
 
 proof fn next_dropout_is_covered(
-  one: [layout.Span],
-  other: [layout.Span],
+  one: [Span],
+  other: [Span],
   positions: [i16?],
   from: Int,
   to: Int,

@@ -1,6 +1,6 @@
 part of spikes
 
-proof fn layout_covers_its_range(layout: Layout, columns: [Column]) {
+proof fn layout_covers_its_range(layout: WidthLayout, columns: [Column]) {
   require is_laid_out(columns, layout)
   claim covers(columns, layout.from, layout.to)
 
@@ -48,7 +48,7 @@ proof fn swept_piece_is_exact(column: Column, piece: [i16], origin: Int, positio
   arrivals.readings_within(positions, origin, column.from, column.to, origin + piece.size)
 }
 
-proof fn Pyramid.dropouts_around_column(self, layout: Layout, index: Int) {
+proof fn Pyramid.dropouts_around_column(self, layout: WidthLayout, index: Int) {
   require layout.to <= @size, 0 <= index < layout.width
   claim index == 0 or dropouts_starting(@positions, layout.edge(1), layout.edge(index)) >= 0
   claim dropouts_starting(@positions, layout.from, layout.edge(index)) >= 0
@@ -65,7 +65,7 @@ proof fn Pyramid.dropouts_around_column(self, layout: Layout, index: Int) {
 spec fn Pyramid.is_marked(self, column: Column, before: Column) -> Bool {
   column.from == before.from
     and column.to == before.to
-    and column.missing == @missing.total(column.to) - @missing.total(column.from)
+    and column.missing == @all_dropouts.total(column.to) - @all_dropouts.total(column.from)
     and column.extent
       == if column.missing == column.to - column.from { none } else { before.extent }
 }
@@ -74,23 +74,23 @@ proof fn Pyramid.marked_column_is_exact(self, column: Column, before: Column) {
   require @is_marked(column, before)
   claim if views.is_unmarked(before, @positions) { is_exact(column, @positions) } by {
     // The dropouts' totals agree with a count of the positions.
-    @missing.total_is_exact(@positions, column.from, column.to)
+    @all_dropouts.total_is_exact(@positions, column.from, column.to)
   }
 }
 
 // No column has more missing than its view has. So if that's none, there's nothing to mark.
-proof fn Pyramid.columns_share_the_missing(self, layout: Layout, columns: [Column]) {
+proof fn Pyramid.columns_share_the_missing(self, layout: WidthLayout, columns: [Column]) {
   require is_laid_out(columns, layout), layout.to <= @size
   claim every i in 0..columns.size {
-    @missing.total(columns[i].from) <= @missing.total(columns[i].to)
-      and if @missing.total(layout.from) == @missing.total(layout.to)
+    @all_dropouts.total(columns[i].from) <= @all_dropouts.total(columns[i].to)
+      and if @all_dropouts.total(layout.from) == @all_dropouts.total(layout.to)
           and views.is_unmarked(columns[i], @positions) {
             is_exact(columns[i], @positions)
           }
   } by {
     layout_covers_its_range(layout, columns)
-    @missing.total_rises(layout.from, columns[i].from)
-    @missing.total_rises(columns[i].to, layout.to)
+    @all_dropouts.total_rises(layout.from, columns[i].from)
+    @all_dropouts.total_rises(columns[i].to, layout.to)
     if @is_marked(columns[i], columns[i]) { @marked_column_is_exact(columns[i], columns[i]) }
   }
 }

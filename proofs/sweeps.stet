@@ -2,7 +2,7 @@
 
 part of sweeps
 
-// The readings from..to shift to a run of least..=most numbers in a level, with a row to spare.
+// The positions from..to shift to a run of least..=most numbers in a level, with a row to spare.
 spec fn is_run(from: Int, to: Int, shift: Int, level_size: Int, least: Int, most: Int) -> Bool {
   require shift >= 0
 
@@ -14,7 +14,7 @@ spec fn is_run(from: Int, to: Int, shift: Int, level_size: Int, least: Int, most
 }
 
 proof fn columns_are_runs(
-  layout: Layout,
+  layout: WidthLayout,
   level_size: Int,
   shift: Int,
   end: Int,
@@ -23,7 +23,7 @@ proof fn columns_are_runs(
 ) {
   require 0 <= shift < 62, layout.grid == 2 * (1 << shift)
   require end <= (level_size - lanes) / 2 * layout.grid
-  require if layout.step() < rows.pairs_per_row * layout.grid {
+  require if layout.per_column() < rows.pairs_per_row * layout.grid {
     least == 0 and most == lanes
   } else {
     least == lanes and most == level_size
@@ -38,7 +38,7 @@ proof fn columns_are_runs(
   }
 }
 
-proof fn column_shifts_to_pairs(layout: Layout, index: Int, shift: Int, level_size: Int) {
+proof fn column_shifts_to_pairs(layout: WidthLayout, index: Int, shift: Int, level_size: Int) {
   require 0 < index < layout.width - 1, 0 <= shift < 62, layout.grid == 2 * (1 << shift)
   require layout.even_boundary(index + 1) <= (level_size - lanes) / 2 * layout.grid
 
@@ -50,7 +50,7 @@ proof fn column_shifts_to_pairs(layout: Layout, index: Int, shift: Int, level_si
   claim from >> shift == 2 * first
     and to >> shift == 2 * end
     and (to - from) >> shift == 2 * (end - first)
-  claim if layout.step() < rows.pairs_per_row * layout.grid {
+  claim if layout.per_column() < rows.pairs_per_row * layout.grid {
     end - first <= rows.pairs_per_row
   } else {
     end - first >= rows.pairs_per_row

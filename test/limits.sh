@@ -24,5 +24,5 @@ check("most-wide-steps", 560 + 175 + 30)
 
 # These have a hundred billion missing.
 check("jumping-clock", 1670 + 30)
-check("longest-dropout", 1670 + 30)
+check("touching-reports", 1670 + 30)
 PYTHON

@@ -1,21 +1,19 @@
-// Decides which readings each column of a view covers.
+// Decides which positions each column of a view by width covers.
 
 must not panic
 
 import ./extents
+import ./spans { Span }
 
-part proofs/layout
+part proofs/width_layout
 
 // Boundaries are only moved to the edges of buckets if a column is this many buckets wide. One
 // moves by at most half a bucket, which is then an eighth of a column.
 const min_buckets_per_column = 4
 
-// The positions of some readings. `to` is the one after the last.
-pub data Span { from: Size, to: Size }
-
-// The readings from..to, spread over `width` columns. Each boundary between two columns is a
+// The positions from..to, spread over `width` columns. Each boundary between two columns is a
 // multiple of `grid`, which is the size of a bucket, or 1 if the columns are too narrow for that.
-pub type Layout {
+pub type WidthLayout {
   pub readonly from: Size,
   pub readonly to: Size,
   pub readonly width: Int,
@@ -23,10 +21,10 @@ pub type Layout {
 } where from < to and width >= 1 and grid.is_power_of_two()
   claim @grid == 1 or min_buckets_per_column * @grid * @width <= @to - @from
   claim @grid == 1 or @grid % extents.bucket_size == 0
-  claim @grid > 1 or @step() < min_buckets_per_column * extents.bucket_size
+  claim @grid > 1 or @per_column() < min_buckets_per_column * extents.bucket_size
 
 // Uses the largest buckets that suit the columns, so that each column has only a few to look at.
-pub fn Layout.new(from: Size, to: Size, width: Int) -> Layout {
+pub fn WidthLayout.new(from: Size, to: Size, width: Int) -> WidthLayout {
   require from < to, width >= 1
   claim result.from == from and result.to == to and result.width == width
   claim (result.grid == 1) == (to - from < min_buckets_per_column * extents.bucket_size * width)
@@ -38,25 +36,25 @@ pub fn Layout.new(from: Size, to: Size, width: Int) -> Layout {
     next *= extents.fan_out
   }
 
-  Layout { from, to, width, grid }
+  WidthLayout { from, to, width, grid }
 }
 
-// Returns the readings that a column covers.
-pub fn Layout.column(self, index: Int) -> Span {
+// Returns the positions that a column covers.
+pub fn WidthLayout.column(self, index: Int) -> Span {
   require 0 <= index < @width
   claim @from <= result.from < result.to <= @to
   claim if index == 0 { result.from == @from }
   claim if index == @width - 1 { result.to == @to }
   claim result.from == @edge(index) and result.to == max(@edge(index + 1), result.from + 1)
 
-  // If there are more columns than readings, two boundaries can be equal. The column between them
-  // shows the reading that it lies on.
+  // If there are more columns than positions, two boundaries can be equal. The column between them
+  // shows the position that it lies on.
   start = @boundary(index)
   Span { from: start, to: max(@boundary(index + 1), start + 1) }
 }
 
 // Returns what each column covers, from the one at `first` to the last that ends by `end`.
-pub fn Layout.columns_up_to(self, first: Size, end: Size) -> List<Span> {
+pub fn WidthLayout.columns_up_to(self, first: Size, end: Size) -> List<Span> {
   require first < @width
   claim @lays_out(result, first) and every span in result { span.to <= end }
   claim first + result.size == @width
@@ -76,14 +74,14 @@ pub fn Layout.columns_up_to(self, first: Size, end: Size) -> List<Span> {
 }
 
 // The spans are those of the columns from the one at `first` on.
-pub spec fn Layout.lays_out(self, spans: [Span], first: Int) -> Bool {
+pub spec fn WidthLayout.lays_out(self, spans: [Span], first: Int) -> Bool {
   first + spans.size <= @width and every i in 0..spans.size {
     spans[i].from == @edge(first + i)
       and spans[i].to == max(@edge(first + i + 1), spans[i].from + 1)
   }
 }
 
-fn Layout.boundary(self, index: Int) -> Size {
+fn WidthLayout.boundary(self, index: Int) -> Size {
   require 0 <= index <= @width
   claim result == @edge(index)
   claim -@grid < 2 * (result - @even_boundary(index)) <= @grid
@@ -98,15 +96,15 @@ fn Layout.boundary(self, index: Int) -> Size {
   (even + @grid / 2).round_down(@grid)
 }
 
-// Where even spacing would put a boundary, rounded down to a whole reading.
-pub spec fn Layout.even_boundary(self, index: Int) -> Int {
+// Where even spacing would put a boundary, rounded down to a whole position.
+pub spec fn WidthLayout.even_boundary(self, index: Int) -> Int {
   opaque
 
   @from + (@to - @from) * index / @width
 }
 
-// Even spacing gives each column this many readings, or one more.
-pub spec fn Layout.step(self) -> Int {
+// Even spacing gives each column this many positions, or one more.
+pub spec fn WidthLayout.per_column(self) -> Int {
   opaque
 
   (@to - @from) / @width
@@ -114,7 +112,7 @@ pub spec fn Layout.step(self) -> Int {
 
 // The rule for boundaries: the range's own two ends, and otherwise the nearest multiple of the
 // grid.
-pub spec fn Layout.edge(self, index: Int) -> Int {
+pub spec fn WidthLayout.edge(self, index: Int) -> Int {
   even = @even_boundary(index)
   if index == 0 or index == @width { even } else { nearest_multiple(even, @grid) }
 }
@@ -128,8 +126,8 @@ pub spec fn nearest_multiple(at: Int, grid: Int) -> Int {
   (at + grid / 2) / grid * grid
 }
 
-// Columns go forward and leave no gap. They only overlap if there are too few readings to go round.
-pub proof fn Layout.neighbors_meet(self, index: Int) {
+// Columns go forward and leave no gap. They only overlap if they outnumber the positions.
+pub proof fn WidthLayout.neighbors_meet(self, index: Int) {
   require 0 <= index < @width - 1
 
   (left, right) = (@column(index), @column(index + 1))
@@ -140,7 +138,7 @@ pub proof fn Layout.neighbors_meet(self, index: Int) {
 }
 
 // A column starts within an eighth of a column of where even spacing would start it.
-pub proof fn columns_are_nearly_even(layout: Layout, index: Int) {
+pub proof fn columns_are_nearly_even(layout: WidthLayout, index: Int) {
   require 0 <= index < layout.width
 
   size = layout.to - layout.from
@@ -151,7 +149,7 @@ pub proof fn columns_are_nearly_even(layout: Layout, index: Int) {
 }
 
 // No reading of the range is hidden between the columns.
-pub proof fn every_reading_has_a_column(layout: Layout, reading: Int) {
+pub proof fn every_reading_has_a_column(layout: WidthLayout, reading: Int) {
   require layout.from <= reading < layout.to
   claim any index in 0..layout.width {
     layout.column(index).from <= reading < layout.column(index).to

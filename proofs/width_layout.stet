@@ -1,15 +1,15 @@
-// The arithmetic behind the claims about a layout, here and in the code that follows one.
+// The arithmetic behind the claims about a WidthLayout, here and in the code that follows one.
 
-part of layout
+part of width_layout
 
-proof fn leaves_room_at_the_ends(layout: Layout, index: Int) {
+proof fn leaves_room_at_the_ends(layout: WidthLayout, index: Int) {
   require 0 < index < layout.width
 
   (even, room) = (layout.even_boundary(index), if layout.grid == 1 { 0 } else { layout.grid })
   claim layout.from + room <= even < layout.to - room
 }
 
-proof fn even_columns_are_wide_enough(layout: Layout, index: Int) {
+proof fn even_columns_are_wide_enough(layout: WidthLayout, index: Int) {
   require 0 <= index < layout.width
 
   size = layout.even_boundary(index + 1) - layout.even_boundary(index)
@@ -18,23 +18,23 @@ proof fn even_columns_are_wide_enough(layout: Layout, index: Int) {
   claim if layout.grid > 1 { size >= min_buckets_per_column * layout.grid }
 }
 
-pub proof fn Layout.even_boundaries_step(self, index: Int) {
+pub proof fn WidthLayout.even_boundaries_step(self, index: Int) {
   require 0 <= index < @width
 
   (from, to) = (@even_boundary(index), @even_boundary(index + 1))
   claim @from <= from < @to and to <= @to
-  claim @step() <= to - from <= @step() + 1
+  claim @per_column() <= to - from <= @per_column() + 1
 }
 
-pub proof fn Layout.edges_rise(self, index: Int) {
-  require 0 <= index < @width, @step() > 0
+pub proof fn WidthLayout.edges_rise(self, index: Int) {
+  require 0 <= index < @width, @per_column() > 0
   claim @from <= @edge(index) < @edge(index + 1) <= @to
   claim if @grid > 1 { @edge(index + 1) - @edge(index) >= @grid }
 
   even_columns_are_wide_enough(self, index)
 }
 
-pub proof fn Layout.edges_are_in_order(self, first: Int, last: Int) {
+pub proof fn WidthLayout.edges_are_in_order(self, first: Int, last: Int) {
   require 0 <= first <= last <= @width
   claim @from <= @edge(first) <= @edge(last) <= @to
   decreases last
@@ -42,13 +42,13 @@ pub proof fn Layout.edges_are_in_order(self, first: Int, last: Int) {
   if last > 0 {
     @edges_are_in_order(min(first, last - 1), last - 1)
     @even_boundaries_step(last - 1)
-    if @step() > 0 { @edges_rise(last - 1) }
+    if @per_column() > 0 { @edges_rise(last - 1) }
   }
 }
 
 // The spans that `columns_up_to` finds lie between the first's start and the last's end, and the
 // next column starts there.
-pub proof fn Layout.spans_are_in_order(self, spans: [Span], first: Int, end: Int) {
+pub proof fn WidthLayout.spans_are_in_order(self, spans: [Span], first: Int, end: Int) {
   next = first + spans.size
 
   require first >= 0, spans.size > 0, @lays_out(spans, first), @grid == 1
@@ -66,23 +66,23 @@ pub proof fn Layout.spans_are_in_order(self, spans: [Span], first: Int, end: Int
   }
 }
 
-pub proof fn Layout.inner_edges_split_no_bucket(self, index: Int) {
+pub proof fn WidthLayout.inner_edges_split_no_bucket(self, index: Int) {
   claim if @grid > 1 and 0 < index < @width { @edge(index) % extents.bucket_size == 0 }
 }
 
-// A column that's at neither end of the range covers whole buckets, about as many as a step does.
-pub proof fn Layout.covers_whole_buckets(self, index: Int, count: Int, limit: Int) {
+// A column that's at neither end of the range covers whole buckets, about its even share.
+pub proof fn WidthLayout.covers_whole_buckets(self, index: Int, count: Int, limit: Int) {
   require 0 < index < @width - 1
 
   (first, end) = (@edge(index) / @grid, @edge(index + 1) / @grid)
   claim @edge(index) == first * @grid and @edge(index + 1) == end * @grid and 0 <= first <= end
-  claim if @step() < count * @grid { end - first <= count } else { end - first >= count }
+  claim if @per_column() < count * @grid { end - first <= count } else { end - first >= count }
   claim if @even_boundary(index + 1) <= limit * @grid { end <= limit }
 
   @even_boundaries_step(index)
 }
 
-proof fn is_in_a_later_column(layout: Layout, reading: Int, first: Int) {
+proof fn is_in_a_later_column(layout: WidthLayout, reading: Int, first: Int) {
   require 0 <= first < layout.width, layout.column(first).from <= reading < layout.to
   claim any index in 0..layout.width {
     layout.column(index).from <= reading < layout.column(index).to
