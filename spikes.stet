@@ -11,7 +11,7 @@ import ./dropouts { Dropouts }
 import ./extents { bucket_size }
 import ./levels { Levels }
 import ./scans
-import ./spans
+import ./spans { min_wide_column }
 import ./steps { Steps }
 import ./sweeps
 import ./views {
@@ -22,13 +22,12 @@ import ./width_layout { WidthLayout }
 
 part proofs/spikes
 
+// The claims on the public calls give each limit as a number, and not by its constant, so that a
+// slip in a constant is caught. Their 1024 is `min_wide_column`.
+
 // The most readings that a view asks its caller for at once. It's 128 KB, which stays in the cache,
 // and is far more than a column that's read raw can hold.
 pub const max_read = 65_536
-
-// A view with a smaller step reads its whole range back. That takes a few large reads in place of
-// two small ones for each column, and is no more than a close view by width reads.
-const min_wide_step = 1024
 
 // The most columns that a view of either kind can have.
 pub const max_columns = 10_000_000
@@ -300,7 +299,8 @@ pub fn Pyramid.columns<E>(
     to - from < 1024 * width or is_ragged_end(a, b, from, to, size)
   }
 
-  // Each dropout adds at most one read.
+  // Each dropout adds at most one read. 64,512 is 65,536 less 1,024: a close view's piece ends with
+  // the last column that fits in a read, so it may fall short by one column.
   claim read_exactly.calls.size
     <= if 0 <= from <= to <= size {
       dropouts_starting(@positions, from, to)
@@ -378,12 +378,14 @@ pub fn Pyramid.columns_by_step<E>(
   // A missing position is never read back.
   claim before read_exactly(a, b, _) { all_arrived(@positions, a, b) }
 
-  // Small steps are read back in large pieces, and a large one in at most two short ones. Each
-  // dropout adds at most one read.
+  // Small steps are read back in large pieces, and a large one in at most two short ones.
   claim before read_exactly(a, b, _) {
     from <= a < b <= to and b - a <= if step < 1024 { 65_536 } else { 255 }
   }
 
+  // Each dropout adds at most one read. 63,488 is 65,536 less twice 1,024: a piece has as many
+  // steps as would fit in a read if all were whole. So it may fall short by one column, as for
+  // `columns`, and by another if its first is cut to the range.
   claim read_exactly.calls.size
     <= if 0 <= from < to <= size and step >= 1 {
       dropouts_starting(@positions, from, to)
@@ -399,7 +401,7 @@ pub fn Pyramid.columns_by_step<E>(
   steps = Steps.new(from, to, step)
   if steps.count() > max_columns { fail ViewError.too_many_columns(steps.count()) }
 
-  columns = if step < min_wide_step {
+  columns = if step < min_wide_column {
     @close_by_step(steps, read)
   } else {
     @wide_by_step(steps, read)
@@ -416,10 +418,10 @@ fn Pyramid.close_by_step<E>(
   read: fn(Size, Size) -> List<i16> fails E,
 ) -> List<Column> fails ViewError | E {
   spec most_reads = 1
-    + (steps.to - steps.from) / (max_read - 2 * min_wide_step)
+    + (steps.to - steps.from) / (max_read - 2 * min_wide_column)
     + dropouts_starting(@positions, steps.from, steps.to)
 
-  require steps.step < min_wide_step
+  require steps.step < min_wide_column
   proved require steps.to <= @size
   claim if succeeds { read_exactly never failed } else { read_exactly failed _ }
   claim if succeeds { are_steps(result, steps, steps.count()) }
@@ -447,7 +449,7 @@ fn Pyramid.close_by_step<E>(
       or (
         read_exactly.calls.size
           - dropouts_starting(@positions, steps.from, steps.edge(columns.size))
-      ) * (max_read - 2 * min_wide_step) <= steps.edge(columns.size) - steps.from
+      ) * (max_read - 2 * min_wide_column) <= steps.edge(columns.size) - steps.from
     decreases steps.count() - columns.size
 
     end = min(columns.size + max_read / steps.step, steps.count())
@@ -717,7 +719,7 @@ fn Pyramid.close_by_width<E>(
   read: fn(Size, Size) -> List<i16> fails E,
 ) -> List<Column> fails ViewError | E {
   spec most_reads = 1
-    + (layout.to - layout.from) / (max_read - 1024)
+    + (layout.to - layout.from) / (max_read - min_wide_column)
     + dropouts_starting(@positions, layout.from, layout.to)
 
   require layout.grid == 1
@@ -742,13 +744,13 @@ fn Pyramid.close_by_width<E>(
     invariant if reads_were_true(@positions) { are_exact(columns, @positions) }
     invariant if reads_back(read, @positions) { are_exact(columns, @positions) }
 
-    // A column has at most 1,024 readings, so each piece but the last is nearly all used.
+    // Each piece but the last is within one column of `max_read`.
     invariant read_exactly.calls.size <= most_reads
     invariant columns.size == layout.width
       or (
         read_exactly.calls.size
           - dropouts_starting(@positions, layout.from, layout.edge(columns.size))
-      ) * (max_read - 1024) <= layout.edge(columns.size) - layout.from
+      ) * (max_read - min_wide_column) <= layout.edge(columns.size) - layout.from
     decreases layout.width - columns.size
 
     proof layout.even_boundaries_step(columns.size)
@@ -776,7 +778,7 @@ fn Pyramid.scan_piece<E>(
   }
 
   claim if succeeds and columns.size < layout.width {
-    layout.edge(columns.size) - start >= max_read - 1024
+    layout.edge(columns.size) - start >= max_read - min_wide_column
       and read_exactly.calls.size
         <= 1 + dropouts_starting(@positions, start, layout.edge(columns.size))
   }

@@ -3,16 +3,12 @@
 must not panic
 
 import ./extents
-import ./spans { Span }
+import ./spans { Span, min_buckets_per_column, min_wide_column }
 
 part proofs/width_layout
 
-// Boundaries are only moved to the edges of buckets if a column is this many buckets wide. One
-// moves by at most half a bucket, which is then an eighth of a column.
-const min_buckets_per_column = 4
-
 // The positions from..to, spread over `width` columns. Each boundary between two columns is a
-// multiple of `grid`, which is the size of a bucket, or 1 if the columns are too narrow for that.
+// multiple of `grid`, which is the size of a bucket, or 1 if the view is close.
 pub type WidthLayout {
   pub readonly from: Size,
   pub readonly to: Size,
@@ -21,13 +17,13 @@ pub type WidthLayout {
 } where from < to and width >= 1 and grid.is_power_of_two()
   claim @grid == 1 or min_buckets_per_column * @grid * @width <= @to - @from
   claim @grid == 1 or @grid % extents.bucket_size == 0
-  claim @grid > 1 or @per_column() < min_buckets_per_column * extents.bucket_size
+  claim @grid > 1 or @per_column() < min_wide_column
 
 // Uses the largest buckets that suit the columns, so that each column has only a few to look at.
 pub fn WidthLayout.new(from: Size, to: Size, width: Int) -> WidthLayout {
   require from < to, width >= 1
   claim result.from == from and result.to == to and result.width == width
-  claim (result.grid == 1) == (to - from < min_buckets_per_column * extents.bucket_size * width)
+  claim (result.grid == 1) == (to - from < min_wide_column * width)
 
   largest_grid = (to - from) / width / min_buckets_per_column
   var grid: Size = 1, next = extents.bucket_size

@@ -114,10 +114,10 @@ proof fn Pyramid.dropouts_around_steps(self, steps: Steps, first: Int, end: Int)
 }
 
 proof fn piece_nearly_fills_a_read(steps: Steps, first: Int, end: Int) {
-  require steps.step < min_wide_step, 0 <= first < steps.count()
+  require steps.step < min_wide_column, 0 <= first < steps.count()
   require end == min(first + max_read / steps.step, steps.count())
 
   size = steps.edge(end) - steps.edge(first)
   claim first < end and size <= max_read
-  claim end == steps.count() or size >= max_read - 2 * min_wide_step
+  claim end == steps.count() or size >= max_read - 2 * min_wide_column
 }
