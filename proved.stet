@@ -42,6 +42,11 @@ pub fn view(positions: [i16?], pieces: [Piece], from: Size, to: Size, width: Int
   claim succeeds and every column in result { matches_a_scan(column, positions) }
   claim succeeds and every column in result { is_honest(column, positions) }
 
+  // No spike can hide between the columns.
+  claim succeeds and every at in from..to {
+    any column in result { column.from <= at < column.to }
+  }
+
   columns = feed(pieces).columns(from, to, width, (a, b) => readings_in(positions[a..b]))
   prove every i in 0..columns.size {
     matches_a_scan(columns[i], positions) and is_honest(columns[i], positions)

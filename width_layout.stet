@@ -143,13 +143,3 @@ pub proof fn columns_are_nearly_even(layout: WidthLayout, index: Int) {
 
   prove -layout.grid < 2 * error <= layout.grid
 }
-
-// No reading of the range is hidden between the columns.
-pub proof fn every_reading_has_a_column(layout: WidthLayout, reading: Int) {
-  require layout.from <= reading < layout.to
-  claim any index in 0..layout.width {
-    layout.column(index).from <= reading < layout.column(index).to
-  }
-
-  is_in_a_later_column(layout, reading, 0)
-}

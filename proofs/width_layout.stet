@@ -81,17 +81,3 @@ pub proof fn WidthLayout.covers_whole_buckets(self, index: Int, count: Int, limi
 
   @even_boundaries_step(index)
 }
-
-proof fn is_in_a_later_column(layout: WidthLayout, reading: Int, first: Int) {
-  require 0 <= first < layout.width, layout.column(first).from <= reading < layout.to
-  claim any index in 0..layout.width {
-    layout.column(index).from <= reading < layout.column(index).to
-  }
-
-  decreases layout.width - first
-
-  if layout.column(first).to <= reading {
-    layout.neighbors_meet(first)
-    is_in_a_later_column(layout, reading, first + 1)
-  }
-}
