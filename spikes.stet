@@ -1,5 +1,5 @@
 // A pyramid of lows and highs, so that a chart can zoom through a long recording without losing a
-// spike.
+// spike. This file has the public calls and their claims, and its parts make the views.
 
 pub module
 
@@ -20,7 +20,7 @@ import ./views {
 }
 import ./width_layout { WidthLayout }
 
-part proofs/spikes
+part by_width, by_step, columns, reads, proofs/spikes
 
 // The claims on the public calls give each limit as a number, and not by its constant, so that a
 // slip in a constant is caught. Their 1024 is `min_wide_column`.
@@ -233,10 +233,6 @@ pub fn Pyramid.dropouts(self, from: Int, to: Int) -> List<Span> fails ViewError 
   @all_dropouts.within(from, to)
 }
 
-inline fn Pyramid.check_range(self, from: Int, to: Int) fails ViewError {
-  if not (0 <= from <= to <= @size) { fail ViewError.bad_range(from, to, @size) }
-}
-
 // Returns `width` columns that cover the positions from..to, or no columns if that range is empty.
 // A view that would have more than `max_columns` is refused.
 //
@@ -411,528 +407,6 @@ pub fn Pyramid.columns_by_step<E>(
   columns
 }
 
-// Scans the raw readings, in pieces of as many columns as fit in one read.
-fn Pyramid.close_by_step<E>(
-  self,
-  steps: Steps,
-  read: fn(Size, Size) -> List<i16> fails E,
-) -> List<Column> fails ViewError | E {
-  spec most_reads = 1
-    + (steps.to - steps.from) / (max_read - 2 * min_wide_column)
-    + dropouts_starting(@positions, steps.from, steps.to)
-
-  require steps.step < min_wide_column
-  proved require steps.to <= @size
-  claim if succeeds { read_exactly never failed } else { read_exactly failed _ }
-  claim if succeeds { are_steps(result, steps, steps.count()) }
-  claim if succeeds and reads_were_true(@positions) { are_exact(result, @positions) }
-  claim if reads_back(read, @positions) { succeeds and are_exact(result, @positions) }
-  claim terminates
-  claim read_exactly.calls.size <= most_reads
-  claim before read_exactly(a, b, _) {
-    steps.from <= a < b <= steps.to and b - a <= max_read and all_arrived(@positions, a, b)
-  }
-
-  proof @dropouts_around_steps(steps, 0, steps.count())
-  var columns = List<Column>()
-  columns.reserve_exact(steps.count())
-  while columns.size < steps.count() {
-    // The columns so far are right.
-    invariant columns.size <= steps.count() and are_steps(columns, steps, columns.size)
-    invariant read_exactly never failed
-    invariant if reads_were_true(@positions) { are_exact(columns, @positions) }
-    invariant if reads_back(read, @positions) { are_exact(columns, @positions) }
-
-    // Each piece but the last is within two steps of `max_read`.
-    invariant read_exactly.calls.size <= most_reads
-    invariant columns.size == steps.count()
-      or (
-        read_exactly.calls.size
-          - dropouts_starting(@positions, steps.from, steps.edge(columns.size))
-      ) * (max_read - 2 * min_wide_column) <= steps.edge(columns.size) - steps.from
-    decreases steps.count() - columns.size
-
-    end = min(columns.size + max_read / steps.step, steps.count())
-    proof @dropouts_around_steps(steps, columns.size, end)
-    proof piece_nearly_fills_a_read(steps, columns.size, end)
-    spans = steps.columns(columns.size, end)
-    piece = Span { from: spans[0].from, to: end_of(spans) }
-    columns.extend(@scan_columns(spans, @read_arrived(piece.from, piece.to, read), piece))
-  }
-
-  columns
-}
-
-// Takes each column from the levels, and reads back only the buckets that its ends split.
-fn Pyramid.wide_by_step<E>(
-  self,
-  steps: Steps,
-  read: fn(Size, Size) -> List<i16> fails E,
-) -> List<Column> fails ViewError | E {
-  proved require steps.to <= @size
-  claim if succeeds { read_exactly never failed } else { read_exactly failed _ }
-  claim if succeeds { are_steps(result, steps, steps.count()) }
-  claim if succeeds and reads_were_true(@positions) { are_exact(result, @positions) }
-  claim if reads_back(read, @positions) { succeeds and are_exact(result, @positions) }
-  claim read_exactly.calls.size
-    <= 2 * steps.count() + dropouts_starting(@positions, steps.from, steps.to)
-  claim before read_exactly(a, b, _) {
-    steps.from <= a < b <= steps.to and b - a < bucket_size and all_arrived(@positions, a, b)
-  }
-
-  proof @dropouts_around_steps(steps, 0, steps.count())
-
-  // Counting first brings the dropouts near each boundary into the cache, where the reads need
-  // them.
-  spans = steps.columns(0, steps.count())
-  missing = @count_missing_in_each(spans)
-  var columns = List<Column>()
-  columns.reserve_exact(spans.size)
-  for i, span in spans {
-    // The columns so far are right.
-    invariant are_steps(columns, steps, i) and read_exactly never failed
-    invariant if reads_were_true(@positions) { are_exact(columns, @positions) }
-    invariant if reads_back(read, @positions) { are_exact(columns, @positions) }
-
-    // Each has read only at its two ends.
-    invariant read_exactly.calls.size
-      <= 2 * i + dropouts_starting(@positions, steps.from, steps.edge(i))
-
-    proof @dropouts_around_steps(steps, i, i + 1)
-    columns.push(@column(span, missing[i], read))
-  }
-
-  columns
-}
-
-// Each span has to start where the one before it ends.
-fn Pyramid.count_missing_in_each(self, spans: [Span]) -> List<Size> {
-  proved require spans.size > 0, every span in spans { span.from <= span.to <= @size }
-  proved require every i in 1..spans.size { spans[i].from == spans[i - 1].to }
-  claim result.size == spans.size
-  claim every i in 0..spans.size {
-    result[i] == missing_in(@positions, spans[i].from, spans[i].to)
-  }
-
-  totals = @all_dropouts.missing_before_each([spans[0].from] + spans.map(span => span.to))
-  prove every i in 0..spans.size {
-    totals[i + 1] - totals[i] == missing_in(@positions, spans[i].from, spans[i].to)
-  } by {
-    @all_dropouts.total_is_exact(@positions, spans[i].from, spans[i].to)
-  }
-
-  List.filled_by(spans.size, i => Size(totals[i + 1] - totals[i]))
-}
-
-// Returns the column for a span of any size, of whose positions `missing` are missing.
-fn Pyramid.column<E>(
-  self,
-  span: Span,
-  missing: Size,
-  read: fn(Size, Size) -> List<i16> fails E,
-) -> Column fails ViewError | E {
-  proved require span.from < span.to <= @size, missing == missing_in(@positions, span.from, span.to)
-  claim if succeeds { read_exactly never failed } else { read_exactly failed _ }
-  claim if succeeds { result.from == span.from and result.to == span.to }
-  claim if succeeds and reads_were_true(@positions) { is_exact(result, @positions) }
-  claim if reads_back(read, @positions) { succeeds and is_exact(result, @positions) }
-  claim read_exactly.calls.size <= 2 + dropouts_starting(@positions, span.from, span.to)
-  claim before read_exactly(a, b, _) {
-    span.from <= a < b <= span.to and b - a < bucket_size and all_arrived(@positions, a, b)
-  }
-
-  Span { from, to } = span
-  proof arrivals.dropouts_add_up(@positions, from, to)
-  proof { unfold extent_in(@positions, from, to) }
-  if missing == to - from { return Column { from, to, extent: none, missing } }
-
-  extent = if to - from < bucket_size {
-    extents.of_readings(@read_arrived(from, to, read))
-  } else {
-    @extent(span, read)
-  }
-
-  Column { from, to, extent, missing }
-}
-
-// Takes most columns from one level. The first and the last few are looked up one at a time, as are
-// any that the level hasn't caught up with.
-fn Pyramid.wide_by_width<E>(
-  self,
-  layout: WidthLayout,
-  read: fn(Size, Size) -> List<i16> fails E,
-) -> List<Column> fails ViewError | E {
-  require layout.grid > 1
-  proved require layout.to <= @size
-  claim if succeeds { read_exactly never failed } else { read_exactly failed _ }
-  claim if reads_back(read, @positions) { succeeds and are_exact(result, @positions) }
-  claim read_exactly.calls.size <= 2 + dropouts_starting(@positions, layout.from, layout.to)
-  claim before read_exactly(a, b, _) { all_arrived(@positions, a, b) }
-  claim before read_exactly(a, b, _) {
-    layout.from <= a < b <= layout.to and is_ragged_end(a, b, layout.from, layout.to, @size)
-  }
-
-  claim if succeeds { is_laid_out(result, layout) }
-
-  claim if succeeds and reads_were_true(@positions) { are_exact(result, @positions) }
-
-  var columns = List<Column>()
-  columns.reserve_exact(layout.width)
-  while columns.size < layout.width {
-    invariant follows(layout, columns, []) and read_exactly never failed
-    invariant if reads_were_true(@positions) { are_unmarked(columns, @positions) }
-    invariant if reads_back(read, @positions) { are_unmarked(columns, @positions) }
-
-    // Only the first column and the last read anything.
-    invariant read_exactly.calls.size
-      <= if columns.size == 0 {
-        0
-      } else if columns.size < layout.width {
-        1 + dropouts_starting(@positions, layout.from, layout.edge(1))
-      } else {
-        2 + dropouts_starting(@positions, layout.from, layout.to)
-      }
-
-    proof {
-      layout.edges_rise(columns.size)
-      @dropouts_around_column(layout, columns.size)
-      layout.inner_edges_split_no_bucket(columns.size)
-      layout.inner_edges_split_no_bucket(columns.size + 1)
-    }
-
-    span = layout.column(columns.size)
-    extent = @extent(span, read)
-    columns.push(Column { from: span.from, to: span.to, extent })
-    if columns.size == 1
-        and layout.width > 1
-        and @levels.with_bucket_size(layout.grid) is some(level) {
-      sweeps.over_buckets(level, layout, edit columns)
-      prove every i in 1..columns.size { views.is_unmarked(columns[i], @positions) } by {
-        @swept_column_has_its_extent(columns[i], level, layout.grid)
-      }
-    }
-  }
-
-  @mark_missing(layout, edit columns)
-  columns
-}
-
-// The levels don't know how much is missing, so this completes the columns that came from them.
-fn Pyramid.mark_missing(self, layout: WidthLayout, edit columns: [Column]) {
-  proved require layout.grid > 1, is_laid_out(columns, layout), layout.to <= @size
-  claim is_laid_out(columns, layout)
-  claim if are_unmarked(old columns, @positions) { are_exact(columns, @positions) }
-
-  proof layout_covers_its_range(layout, columns)
-  proof @columns_share_the_missing(layout, columns)
-  if @all_dropouts.count(layout.from, layout.to) == 0 { return }
-
-  totals = @all_dropouts.missing_before_each([layout.from] + columns.map(column => column.to))
-  prove every j in 0..columns.size {
-    totals[j] == @all_dropouts.total(columns[j].from)
-      and totals[j + 1] == @all_dropouts.total(columns[j].to)
-  }
-
-  for i, edit column in columns {
-    invariant every j in 0..columns.size {
-      if j < i { @is_marked(columns[j], (old columns)[j]) } else { columns[j] == (old columns)[j] }
-    }
-
-    column.missing = totals[i + 1] - totals[i]
-    if column.missing == column.to - column.from { column.extent = none }
-  }
-
-  prove every j in 0..columns.size {
-    if views.is_unmarked((old columns)[j], @positions) { is_exact(columns[j], @positions) }
-  } by {
-    @marked_column_is_exact(columns[j], (old columns)[j])
-  }
-}
-
-// Returns the extent of a column that's at least as wide as a bucket. It reads back only at an end
-// that falls inside a bucket.
-fn Pyramid.extent<E>(self, span: Span, read: fn(Size, Size) -> List<i16> fails E) -> Extent
-    fails ViewError | E {
-  spec ragged_ends = Int(span.from % bucket_size != 0) + Int(span.to % bucket_size != 0)
-
-  proved require span.from + bucket_size <= span.to <= @size
-  claim if succeeds { read_exactly never failed } else { read_exactly failed _ }
-  claim if reads_back(read, @positions) {
-    succeeds and result == extent_in(@positions, span.from, span.to)
-  }
-
-  claim read_exactly.calls.size
-    <= if ragged_ends == 0 {
-      0
-    } else {
-      ragged_ends + dropouts_starting(@positions, span.from, span.to)
-    }
-
-  claim before read_exactly(a, b, _) {
-    span.from <= a < b <= span.to
-      and all_arrived(@positions, a, b)
-      and (b <= span.from.round_up(bucket_size)
-        or (a >= span.to.round_down(bucket_size) and span.to < @size))
-  }
-
-  claim if succeeds and reads_were_true(@positions) {
-    result == extent_in(@positions, span.from, span.to)
-  }
-
-  (from, to) = (span.from.round_up(bucket_size), span.to.round_down(bucket_size))
-  proof {
-    arrivals.run_has_its_readings(
-      @levels.lowest(),
-      @unfinished,
-      @positions,
-      from / bucket_size,
-      to / bucket_size,
-    )
-    arrivals.extents_join(@positions, span.from, from, to)
-    arrivals.extents_join(@positions, span.from, to, span.to)
-    unfold extent_in(@positions, span.from, from)
-    unfold extent_in(@positions, to, span.to)
-    arrivals.all_are_missing(@positions, from, from)
-    arrivals.all_are_missing(@positions, to, to)
-    arrivals.dropouts_add_up(@positions, span.from, from)
-    arrivals.dropouts_add_up(@positions, from, to)
-    arrivals.dropouts_add_up(@positions, to, span.to)
-  }
-
-  var extent = @levels.extent(from / bucket_size, to / bucket_size)
-  if span.from < from {
-    extent = extent.join(extents.of_readings(@read_arrived(span.from, from, read)))
-  }
-
-  if span.to == @size { return extent.join(@unfinished) }
-  if to < span.to {
-    extent = extent.join(extents.of_readings(@read_arrived(to, span.to, read)))
-  }
-
-  extent
-}
-
-// Scans the raw readings, which it reads a piece at a time.
-fn Pyramid.close_by_width<E>(
-  self,
-  layout: WidthLayout,
-  read: fn(Size, Size) -> List<i16> fails E,
-) -> List<Column> fails ViewError | E {
-  spec most_reads = 1
-    + (layout.to - layout.from) / (max_read - min_wide_column)
-    + dropouts_starting(@positions, layout.from, layout.to)
-
-  require layout.grid == 1
-  proved require layout.to <= @size
-  claim terminates
-  claim if succeeds { read_exactly never failed } else { read_exactly failed _ }
-  claim if reads_back(read, @positions) { succeeds and are_exact(result, @positions) }
-  claim read_exactly.calls.size <= most_reads
-  claim before read_exactly(a, b, _) {
-    layout.from <= a < b <= layout.to and b - a <= max_read and all_arrived(@positions, a, b)
-  }
-
-  claim if succeeds { is_laid_out(result, layout) }
-
-  claim if succeeds and reads_were_true(@positions) { are_exact(result, @positions) }
-
-  proof arrivals.dropouts_add_up(@positions, layout.from, layout.to)
-  var columns = List<Column>()
-  while columns.size < layout.width {
-    // The columns so far are right.
-    invariant follows(layout, columns, []) and read_exactly never failed
-    invariant if reads_were_true(@positions) { are_exact(columns, @positions) }
-    invariant if reads_back(read, @positions) { are_exact(columns, @positions) }
-
-    // Each piece but the last is within one column of `max_read`.
-    invariant read_exactly.calls.size <= most_reads
-    invariant columns.size == layout.width
-      or (
-        read_exactly.calls.size
-          - dropouts_starting(@positions, layout.from, layout.edge(columns.size))
-      ) * (max_read - min_wide_column) <= layout.edge(columns.size) - layout.from
-    decreases layout.width - columns.size
-
-    proof layout.even_boundaries_step(columns.size)
-    @scan_piece(layout, read, edit columns)
-    proof if columns.size < layout.width { layout.even_boundaries_step(columns.size) }
-  }
-
-  columns
-}
-
-// Adds the next columns, for as long as they lie within `max_read` positions.
-fn Pyramid.scan_piece<E>(
-  self,
-  layout: WidthLayout,
-  read: fn(Size, Size) -> List<i16> fails E,
-  edit columns: List<Column>,
-) fails ViewError | E {
-  spec start = layout.edge(old columns.size)
-
-  require layout.grid == 1, columns.size < layout.width
-  proved require layout.to <= @size, follows(layout, columns, [])
-  claim if succeeds { read_exactly never failed } else { read_exactly failed _ }
-  claim if succeeds {
-    follows(layout, columns, []) and columns.size > old columns.size
-  }
-
-  claim if succeeds and columns.size < layout.width {
-    layout.edge(columns.size) - start >= max_read - min_wide_column
-      and read_exactly.calls.size
-        <= 1 + dropouts_starting(@positions, start, layout.edge(columns.size))
-  }
-
-  claim read_exactly.calls.size <= 1 + dropouts_starting(@positions, start, layout.to)
-  claim before read_exactly(a, b, _) {
-    layout.from <= a < b <= layout.to and b - a <= max_read and all_arrived(@positions, a, b)
-  }
-
-  claim if reads_back(read, @positions) {
-    succeeds and if are_exact(old columns, @positions) { are_exact(columns, @positions) }
-  }
-
-  claim if succeeds and reads_were_true(@positions) and are_exact(old columns, @positions) {
-    are_exact(columns, @positions)
-  }
-
-  made = columns.size
-  proof layout.even_boundaries_step(made)
-  from = layout.column(made).from
-  to = min(from + max_read, layout.to)
-  proof arrivals.dropouts_add_up(@positions, from, layout.to)
-  if @count_arrived(from, to) == to - from {
-    proof arrivals.none_is_missing(@positions, from, to)
-    piece = read_exactly(from, to, read)
-    columns.reserve_exact(layout.width - made)
-    sweeps.over_readings(piece, from, layout, edit columns)
-    prove every i in made..columns.size {
-      if piece == arrived(@positions[from..to]) { is_exact(columns[i], @positions) }
-    } by {
-      swept_piece_is_exact(columns[i], piece, from, @positions)
-    }
-
-    proof if columns.size < layout.width {
-      layout.edges_are_in_order(made, columns.size)
-      arrivals.dropouts_add_up(@positions, from, layout.edge(columns.size))
-    }
-  } else {
-    // This reads no further than its last column, since a dropout that two pieces shared would
-    // split a read in each.
-    spans = layout.columns_up_to(made, to)
-    proof layout.spans_are_in_order(spans, made, to)
-    end = end_of(spans)
-    proof arrivals.dropouts_add_up(@positions, end, layout.to)
-    readings = @read_arrived(from, end, read)
-    columns.append(@scan_columns(spans, readings, Span { from, to: end }))
-  }
-
-  proof if columns.size < layout.width { layout.even_boundaries_step(columns.size) }
-}
-
-fn end_of(spans: [Span]) -> Size {
-  proved require spans.size > 0
-
-  spans[spans.size - 1].to
-}
-
-// Makes a column for each span, from the readings that arrived in a piece that has them all.
-fn Pyramid.scan_columns(self, spans: [Span], readings: [i16], piece: Span) -> List<Column> {
-  proved require piece.from <= piece.to <= @size
-  proved require every span in spans { piece.from <= span.from <= span.to <= piece.to }
-  proved require readings.size == arrived(@positions[piece.from..piece.to]).size
-  claim result.size == spans.size
-  claim every i in 0..spans.size {
-    result[i].from == spans[i].from and result[i].to == spans[i].to
-  }
-
-  claim if readings == arrived(@positions[piece.from..piece.to]) { are_exact(result, @positions) }
-
-  var columns = List<Column>()
-  for index, span in spans {
-    invariant columns.size == index
-
-    Span { from, to } = span
-    proof arrivals.readings_within(@positions, piece.from, from, to, piece.to)
-    own = readings[@count_arrived(piece.from, from)..@count_arrived(piece.from, to)]
-    extent = if own.is_empty() { none } else { some(extents.of_readings(own)) }
-    columns.push(Column { from, to, extent, missing: to - from - own.size })
-  }
-
-  columns
-}
-
-fn Pyramid.count_arrived(self, from: Size, to: Size) -> Size {
-  proved require from <= to <= @size
-  claim result == arrived(@positions[from..to]).size
-
-  proof @all_dropouts.total_is_exact(@positions, from, to)
-  to - from - @all_dropouts.count(from, to)
-}
-
-// Returns the readings that arrived in from..to, with one read for each run of them.
-fn Pyramid.read_arrived<E>(
-  self,
-  from: Size,
-  to: Size,
-  read: fn(Size, Size) -> List<i16> fails E,
-) -> List<i16> fails ViewError | E {
-  proved require from <= to <= @size
-  claim if succeeds { read_exactly never failed } else { read_exactly failed _ }
-  claim before read_exactly(a, b, _) { from <= a < b <= to and all_arrived(@positions, a, b) }
-  claim read_exactly.calls.size <= 1 + dropouts_starting(@positions, from, to)
-  claim if succeeds { result.size == arrived(@positions[from..to]).size }
-  claim if succeeds and reads_were_true(@positions) { result == arrived(@positions[from..to]) }
-  claim if reads_back(read, @positions) { succeeds and result == arrived(@positions[from..to]) }
-
-  spans = @all_dropouts.within(from, to)
-  prove arrivals.are_dropouts_of(spans, @positions, from, to)
-  var readings = List<i16>(), at = from
-  for i, dropout in spans {
-    invariant at == arrivals.run_start(spans, from, i) and from <= at <= to
-    invariant read_exactly never failed
-    invariant read_exactly.calls.size <= dropouts_starting(@positions, from, at)
-    invariant readings.size == arrived(@positions[from..at]).size
-    invariant if reads_were_true(@positions) { readings == arrived(@positions[from..at]) }
-    invariant if reads_back(read, @positions) { readings == arrived(@positions[from..at]) }
-
-    proof {
-      arrivals.run_arrived(spans, @positions, from, to, i)
-      arrivals.dropout_is_skipped(spans, @positions, from, to, i)
-      arrivals.dropouts_add_up(@positions, dropout.to, to)
-    }
-
-    if at < dropout.from { readings.append(read_exactly(at, dropout.from, read)) }
-    at = dropout.to
-  }
-
-  proof arrivals.run_arrived(spans, @positions, from, to, spans.size)
-  if at < to { readings.append(read_exactly(at, to, read)) }
-  readings
-}
-
-fn read_exactly<E>(from: Size, to: Size, read: fn(Size, Size) -> List<i16> fails E) -> List<i16>
-    fails ViewError | E {
-  require from <= to
-  claim if succeeds { result.size == to - from }
-  claim if read(from, to) returns got {
-    if got.size == to - from {
-      succeeds and result == got
-    } else {
-      fails ViewError.wrong_count(to - from, got.size)
-    }
-  } else {
-    fails
-  }
-
-  readings = read(from, to)
-  if readings.size != to - from { fail ViewError.wrong_count(to - from, readings.size) }
-  readings
-}
-
-// Each call of `read` so far has returned the readings that it was asked for.
-spec fn reads_were_true(positions: [i16?]) -> Bool {
-  every read_exactly(from, to, _) returned got {
-    from <= to <= positions.size and got == arrived(positions[from..to])
-  }
+inline fn Pyramid.check_range(self, from: Int, to: Int) fails ViewError {
+  if not (0 <= from <= to <= @size) { fail ViewError.bad_range(from, to, @size) }
 }

@@ -1,0 +1,215 @@
+// Makes the columns of a view by width, once `Pyramid.columns` has checked the request.
+
+part of spikes
+
+// Scans the raw readings, which it reads a piece at a time.
+fn Pyramid.close_by_width<E>(
+  self,
+  layout: WidthLayout,
+  read: fn(Size, Size) -> List<i16> fails E,
+) -> List<Column> fails ViewError | E {
+  spec most_reads = 1
+    + (layout.to - layout.from) / (max_read - min_wide_column)
+    + dropouts_starting(@positions, layout.from, layout.to)
+
+  require layout.grid == 1
+  proved require layout.to <= @size
+  claim terminates
+  claim if succeeds { read_exactly never failed } else { read_exactly failed _ }
+  claim if reads_back(read, @positions) { succeeds and are_exact(result, @positions) }
+  claim read_exactly.calls.size <= most_reads
+  claim before read_exactly(a, b, _) {
+    layout.from <= a < b <= layout.to and b - a <= max_read and all_arrived(@positions, a, b)
+  }
+
+  claim if succeeds { is_laid_out(result, layout) }
+
+  claim if succeeds and reads_were_true(@positions) { are_exact(result, @positions) }
+
+  proof arrivals.dropouts_add_up(@positions, layout.from, layout.to)
+  var columns = List<Column>()
+  while columns.size < layout.width {
+    // The columns so far are right.
+    invariant follows(layout, columns, []) and read_exactly never failed
+    invariant if reads_were_true(@positions) { are_exact(columns, @positions) }
+    invariant if reads_back(read, @positions) { are_exact(columns, @positions) }
+
+    // Each piece but the last is within one column of `max_read`.
+    invariant read_exactly.calls.size <= most_reads
+    invariant columns.size == layout.width
+      or (
+        read_exactly.calls.size
+          - dropouts_starting(@positions, layout.from, layout.edge(columns.size))
+      ) * (max_read - min_wide_column) <= layout.edge(columns.size) - layout.from
+    decreases layout.width - columns.size
+
+    proof layout.even_boundaries_step(columns.size)
+    @scan_piece(layout, read, edit columns)
+    proof if columns.size < layout.width { layout.even_boundaries_step(columns.size) }
+  }
+
+  columns
+}
+
+// Adds the next columns, for as long as they lie within `max_read` positions.
+fn Pyramid.scan_piece<E>(
+  self,
+  layout: WidthLayout,
+  read: fn(Size, Size) -> List<i16> fails E,
+  edit columns: List<Column>,
+) fails ViewError | E {
+  spec start = layout.edge(old columns.size)
+
+  require layout.grid == 1, columns.size < layout.width
+  proved require layout.to <= @size, follows(layout, columns, [])
+  claim if succeeds { read_exactly never failed } else { read_exactly failed _ }
+  claim if succeeds {
+    follows(layout, columns, []) and columns.size > old columns.size
+  }
+
+  claim if succeeds and columns.size < layout.width {
+    layout.edge(columns.size) - start >= max_read - min_wide_column
+      and read_exactly.calls.size
+        <= 1 + dropouts_starting(@positions, start, layout.edge(columns.size))
+  }
+
+  claim read_exactly.calls.size <= 1 + dropouts_starting(@positions, start, layout.to)
+  claim before read_exactly(a, b, _) {
+    layout.from <= a < b <= layout.to and b - a <= max_read and all_arrived(@positions, a, b)
+  }
+
+  claim if reads_back(read, @positions) {
+    succeeds and if are_exact(old columns, @positions) { are_exact(columns, @positions) }
+  }
+
+  claim if succeeds and reads_were_true(@positions) and are_exact(old columns, @positions) {
+    are_exact(columns, @positions)
+  }
+
+  made = columns.size
+  proof layout.even_boundaries_step(made)
+  from = layout.column(made).from
+  to = min(from + max_read, layout.to)
+  proof arrivals.dropouts_add_up(@positions, from, layout.to)
+  if @count_arrived(from, to) == to - from {
+    proof arrivals.none_is_missing(@positions, from, to)
+    piece = read_exactly(from, to, read)
+    columns.reserve_exact(layout.width - made)
+    sweeps.over_readings(piece, from, layout, edit columns)
+    prove every i in made..columns.size {
+      if piece == arrived(@positions[from..to]) { is_exact(columns[i], @positions) }
+    } by {
+      swept_piece_is_exact(columns[i], piece, from, @positions)
+    }
+
+    proof if columns.size < layout.width {
+      layout.edges_are_in_order(made, columns.size)
+      arrivals.dropouts_add_up(@positions, from, layout.edge(columns.size))
+    }
+  } else {
+    // This reads no further than its last column, since a dropout that two pieces shared would
+    // split a read in each.
+    spans = layout.columns_up_to(made, to)
+    proof layout.spans_are_in_order(spans, made, to)
+    end = end_of(spans)
+    proof arrivals.dropouts_add_up(@positions, end, layout.to)
+    readings = @read_arrived(from, end, read)
+    columns.append(@scan_columns(spans, readings, Span { from, to: end }))
+  }
+
+  proof if columns.size < layout.width { layout.even_boundaries_step(columns.size) }
+}
+
+// Takes most columns from one level. The first and the last few are looked up one at a time, as are
+// any that the level hasn't caught up with.
+fn Pyramid.wide_by_width<E>(
+  self,
+  layout: WidthLayout,
+  read: fn(Size, Size) -> List<i16> fails E,
+) -> List<Column> fails ViewError | E {
+  require layout.grid > 1
+  proved require layout.to <= @size
+  claim if succeeds { read_exactly never failed } else { read_exactly failed _ }
+  claim if reads_back(read, @positions) { succeeds and are_exact(result, @positions) }
+  claim read_exactly.calls.size <= 2 + dropouts_starting(@positions, layout.from, layout.to)
+  claim before read_exactly(a, b, _) { all_arrived(@positions, a, b) }
+  claim before read_exactly(a, b, _) {
+    layout.from <= a < b <= layout.to and is_ragged_end(a, b, layout.from, layout.to, @size)
+  }
+
+  claim if succeeds { is_laid_out(result, layout) }
+
+  claim if succeeds and reads_were_true(@positions) { are_exact(result, @positions) }
+
+  var columns = List<Column>()
+  columns.reserve_exact(layout.width)
+  while columns.size < layout.width {
+    invariant follows(layout, columns, []) and read_exactly never failed
+    invariant if reads_were_true(@positions) { are_unmarked(columns, @positions) }
+    invariant if reads_back(read, @positions) { are_unmarked(columns, @positions) }
+
+    // Only the first column and the last read anything.
+    invariant read_exactly.calls.size
+      <= if columns.size == 0 {
+        0
+      } else if columns.size < layout.width {
+        1 + dropouts_starting(@positions, layout.from, layout.edge(1))
+      } else {
+        2 + dropouts_starting(@positions, layout.from, layout.to)
+      }
+
+    proof {
+      layout.edges_rise(columns.size)
+      @dropouts_around_column(layout, columns.size)
+      layout.inner_edges_split_no_bucket(columns.size)
+      layout.inner_edges_split_no_bucket(columns.size + 1)
+    }
+
+    span = layout.column(columns.size)
+    extent = @extent(span, read)
+    columns.push(Column { from: span.from, to: span.to, extent })
+    if columns.size == 1
+        and layout.width > 1
+        and @levels.with_bucket_size(layout.grid) is some(level) {
+      sweeps.over_buckets(level, layout, edit columns)
+      prove every i in 1..columns.size { views.is_unmarked(columns[i], @positions) } by {
+        @swept_column_has_its_extent(columns[i], level, layout.grid)
+      }
+    }
+  }
+
+  @mark_missing(layout, edit columns)
+  columns
+}
+
+// The levels don't know how much is missing, so this completes the columns that came from them.
+fn Pyramid.mark_missing(self, layout: WidthLayout, edit columns: [Column]) {
+  proved require layout.grid > 1, is_laid_out(columns, layout), layout.to <= @size
+  claim is_laid_out(columns, layout)
+  claim if are_unmarked(old columns, @positions) { are_exact(columns, @positions) }
+
+  proof layout_covers_its_range(layout, columns)
+  proof @columns_share_the_missing(layout, columns)
+  if @all_dropouts.count(layout.from, layout.to) == 0 { return }
+
+  totals = @all_dropouts.missing_before_each([layout.from] + columns.map(column => column.to))
+  prove every j in 0..columns.size {
+    totals[j] == @all_dropouts.total(columns[j].from)
+      and totals[j + 1] == @all_dropouts.total(columns[j].to)
+  }
+
+  for i, edit column in columns {
+    invariant every j in 0..columns.size {
+      if j < i { @is_marked(columns[j], (old columns)[j]) } else { columns[j] == (old columns)[j] }
+    }
+
+    column.missing = totals[i + 1] - totals[i]
+    if column.missing == column.to - column.from { column.extent = none }
+  }
+
+  prove every j in 0..columns.size {
+    if views.is_unmarked((old columns)[j], @positions) { is_exact(columns[j], @positions) }
+  } by {
+    @marked_column_is_exact(columns[j], (old columns)[j])
+  }
+}
