@@ -2,7 +2,7 @@
 
 part of spikes
 
-// Scans the raw readings, which it reads a piece at a time.
+// Scans the raw readings, in pieces of as many columns as fit in one read.
 fn Pyramid.close_by_width<E>(
   self,
   layout: WidthLayout,
@@ -43,81 +43,64 @@ fn Pyramid.close_by_width<E>(
       ) * (max_read - min_wide_column) <= layout.edge(columns.size) - layout.from
     decreases layout.width - columns.size
 
-    proof layout.even_boundaries_step(columns.size)
-    @scan_piece(layout, read, edit columns)
-    proof if columns.size < layout.width { layout.even_boundaries_step(columns.size) }
+    made = columns.size
+    proof layout.even_boundaries_step(made)
+    from = layout.column(made).from
+    to = min(from + max_read, layout.to)
+    proof arrivals.dropouts_add_up(@positions, from, layout.to)
+    if @count_arrived(from, to) == to - from {
+      proof arrivals.none_is_missing(@positions, from, to)
+      @sweep_piece(layout, read_exactly(from, to, read), from, edit columns)
+    } else {
+      // This reads no further than its last column, since a dropout that two pieces shared would
+      // split a read in each.
+      spans = layout.columns_up_to(made, to)
+      proof layout.spans_are_in_order(spans, made, to)
+      piece = Span { from, to: end_of(spans) }
+      proof arrivals.dropouts_add_up(@positions, piece.to, layout.to)
+      columns.append(@scan_columns(spans, @read_arrived(piece.from, piece.to, read), piece))
+    }
+
+    proof if columns.size < layout.width {
+      layout.even_boundaries_step(columns.size)
+      layout.edges_are_in_order(made, columns.size)
+      arrivals.dropouts_add_up(@positions, from, layout.edge(columns.size))
+    }
   }
 
   columns
 }
 
-// Adds the next columns, for as long as they lie within `max_read` positions.
-fn Pyramid.scan_piece<E>(
+// Adds the next columns, for as long as they lie within a piece in which nothing is missing. This
+// is only a fast path. It makes the columns that `scan_columns` would, but four at a time and with
+// no search among the dropouts.
+fn Pyramid.sweep_piece(
   self,
   layout: WidthLayout,
-  read: fn(Size, Size) -> List<i16> fails E,
+  readings: [i16],
+  from: Size,
   edit columns: List<Column>,
-) fails ViewError | E {
-  spec start = layout.edge(old columns.size)
-
+) {
   require layout.grid == 1, columns.size < layout.width
-  proved require layout.to <= @size, follows(layout, columns, [])
-  claim if succeeds { read_exactly never failed } else { read_exactly failed _ }
-  claim if succeeds {
-    follows(layout, columns, []) and columns.size > old columns.size
-  }
-
-  claim if succeeds and columns.size < layout.width {
-    layout.edge(columns.size) - start >= max_read - min_wide_column
-      and read_exactly.calls.size
-        <= 1 + dropouts_starting(@positions, start, layout.edge(columns.size))
-  }
-
-  claim read_exactly.calls.size <= 1 + dropouts_starting(@positions, start, layout.to)
-  claim before read_exactly(a, b, _) {
-    layout.from <= a < b <= layout.to and b - a <= max_read and all_arrived(@positions, a, b)
-  }
-
-  claim if reads_back(read, @positions) {
-    succeeds and if are_exact(old columns, @positions) { are_exact(columns, @positions) }
-  }
-
-  claim if succeeds and reads_were_true(@positions) and are_exact(old columns, @positions) {
+  proved require from == layout.edge(columns.size)
+  proved require from + readings.size <= layout.to <= @size, follows(layout, columns, [])
+  claim follows(layout, columns, old columns)
+    and sweeps.has_no_room(layout, columns, from + readings.size)
+  claim if readings == arrived(@positions[from..from + readings.size])
+      and are_exact(old columns, @positions) {
     are_exact(columns, @positions)
   }
 
   made = columns.size
-  proof layout.even_boundaries_step(made)
-  from = layout.column(made).from
-  to = min(from + max_read, layout.to)
-  proof arrivals.dropouts_add_up(@positions, from, layout.to)
-  if @count_arrived(from, to) == to - from {
-    proof arrivals.none_is_missing(@positions, from, to)
-    piece = read_exactly(from, to, read)
-    columns.reserve_exact(layout.width - made)
-    sweeps.over_readings(piece, from, layout, edit columns)
-    prove every i in made..columns.size {
-      if piece == arrived(@positions[from..to]) { is_exact(columns[i], @positions) }
-    } by {
-      swept_piece_is_exact(columns[i], piece, from, @positions)
+  columns.reserve_exact(layout.width - made)
+  sweeps.over_readings(readings, from, layout, edit columns)
+  prove every i in made..columns.size {
+    if readings == arrived(@positions[from..from + readings.size]) {
+      is_exact(columns[i], @positions)
     }
-
-    proof if columns.size < layout.width {
-      layout.edges_are_in_order(made, columns.size)
-      arrivals.dropouts_add_up(@positions, from, layout.edge(columns.size))
-    }
-  } else {
-    // This reads no further than its last column, since a dropout that two pieces shared would
-    // split a read in each.
-    spans = layout.columns_up_to(made, to)
-    proof layout.spans_are_in_order(spans, made, to)
-    end = end_of(spans)
-    proof arrivals.dropouts_add_up(@positions, end, layout.to)
-    readings = @read_arrived(from, end, read)
-    columns.append(@scan_columns(spans, readings, Span { from, to: end }))
+  } by {
+    swept_piece_is_exact(columns[i], readings, from, @positions)
   }
-
-  proof if columns.size < layout.width { layout.even_boundaries_step(columns.size) }
 }
 
 // Takes most columns from one level. The first and the last few are looked up one at a time, as are

@@ -24,8 +24,7 @@ pub simd fn over_readings(
   claim has_swept(layout, columns, old columns, piece, origin)
 
   // It takes every column that fits.
-  claim columns.size == layout.width
-    or max(layout.edge(columns.size + 1), layout.edge(columns.size) + 1) > origin + piece.size
+  claim has_no_room(layout, columns, origin + piece.size)
 
   simd512.enable()
   end = origin + piece.size
@@ -222,6 +221,12 @@ pub spec fn has_swept(
 ) -> Bool {
   follows(layout, columns, before)
     and every i in before.size..columns.size { shows_readings(columns[i], piece, origin) }
+}
+
+// There's no next column, or it would reach past `end`.
+pub spec fn has_no_room(layout: WidthLayout, columns: [Column], end: Int) -> Bool {
+  columns.size == layout.width
+    or max(layout.edge(columns.size + 1), layout.edge(columns.size) + 1) > end
 }
 
 // The column lies within the piece, and has the low and high of its readings.
