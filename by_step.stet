@@ -76,7 +76,7 @@ fn Pyramid.wide_by_step<E>(
   // Counting first brings the dropouts near each boundary into the cache, where the reads need
   // them.
   spans = steps.columns(0, steps.count())
-  missing = @count_missing_in_each(spans)
+  missing = @count_missing_in_each(steps.from, spans.map(span => span.to))
   var columns = List<Column>()
   columns.reserve_exact(spans.size)
   for i, span in spans {

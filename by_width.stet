@@ -74,7 +74,7 @@ fn Pyramid.close_by_width<E>(
 // Adds the next columns, for as long as they lie within a piece in which nothing is missing. This
 // is only a fast path. It makes the columns that `scan_columns` would, but four at a time and with
 // no search among the dropouts.
-fn Pyramid.sweep_piece(
+inline fn Pyramid.sweep_piece(
   self,
   layout: WidthLayout,
   readings: [i16],
@@ -165,7 +165,7 @@ fn Pyramid.wide_by_width<E>(
   columns
 }
 
-// The levels don't know how much is missing, so this completes the columns that came from them.
+// Gives swept columns their missing counts, and takes the extent from any in which nothing arrived.
 fn Pyramid.mark_missing(self, layout: WidthLayout, edit columns: [Column]) {
   proved require layout.grid > 1, is_laid_out(columns, layout), layout.to <= @size
   claim is_laid_out(columns, layout)
@@ -173,12 +173,11 @@ fn Pyramid.mark_missing(self, layout: WidthLayout, edit columns: [Column]) {
 
   proof layout_covers_its_range(layout, columns)
   proof @columns_share_the_missing(layout, columns)
-  if @all_dropouts.count(layout.from, layout.to) == 0 { return }
+  if @count_arrived(layout.from, layout.to) == layout.to - layout.from { return }
 
-  totals = @all_dropouts.missing_before_each([layout.from] + columns.map(column => column.to))
+  missing = @count_missing_in_each(layout.from, columns.map(column => column.to))
   prove every j in 0..columns.size {
-    totals[j] == @all_dropouts.total(columns[j].from)
-      and totals[j + 1] == @all_dropouts.total(columns[j].to)
+    missing[j] == missing_in(@positions, columns[j].from, columns[j].to)
   }
 
   for i, edit column in columns {
@@ -186,13 +185,7 @@ fn Pyramid.mark_missing(self, layout: WidthLayout, edit columns: [Column]) {
       if j < i { @is_marked(columns[j], (old columns)[j]) } else { columns[j] == (old columns)[j] }
     }
 
-    column.missing = totals[i + 1] - totals[i]
+    column.missing = missing[i]
     if column.missing == column.to - column.from { column.extent = none }
-  }
-
-  prove every j in 0..columns.size {
-    if views.is_unmarked((old columns)[j], @positions) { is_exact(columns[j], @positions) }
-  } by {
-    @marked_column_is_exact(columns[j], (old columns)[j])
   }
 }

@@ -43,23 +43,18 @@ fn Pyramid.count_arrived(self, from: Size, to: Size) -> Size {
   to - from - @all_dropouts.count(from, to)
 }
 
-// Each span has to start where the one before it ends.
-fn Pyramid.count_missing_in_each(self, spans: [Span]) -> List<Size> {
-  proved require spans.size > 0, every span in spans { span.from <= span.to <= @size }
-  proved require every i in 1..spans.size { spans[i].from == spans[i - 1].to }
-  claim result.size == spans.size
-  claim every i in 0..spans.size {
-    result[i] == missing_in(@positions, spans[i].from, spans[i].to)
-  }
-
-  totals = @all_dropouts.missing_before_each([spans[0].from] + spans.map(span => span.to))
-  prove every i in 0..spans.size {
-    totals[i + 1] - totals[i] == missing_in(@positions, spans[i].from, spans[i].to)
+// Returns how many positions are missing from each column of a wide view, which the levels don't
+// know. The first column starts at `from`, and each other one where the one before it ends.
+inline fn Pyramid.count_missing_in_each(self, from: Size, ends: [Size]) -> List<Size> {
+  proved require every i in 0..ends.size { start_of(from, ends, i) <= ends[i] <= @size }
+  claim result.size == ends.size
+  claim every i in 0..ends.size {
+    result[i] == missing_in(@positions, start_of(from, ends, i), ends[i])
   } by {
-    @all_dropouts.total_is_exact(@positions, spans[i].from, spans[i].to)
+    @all_dropouts.total_is_exact(@positions, start_of(from, ends, i), ends[i])
   }
 
-  List.filled_by(spans.size, i => Size(totals[i + 1] - totals[i]))
+  @all_dropouts.count_each(from, ends)
 }
 
 // Returns the column for a span of any size, of whose positions `missing` are missing.

@@ -95,38 +95,42 @@ pub fn Dropouts.count(self, from: Size, to: Size) -> Size {
   @missing_before(to) - @missing_before(from)
 }
 
-pub fn Dropouts.missing_before(self, position: Size) -> Size {
+fn Dropouts.missing_before(self, position: Size) -> Size {
   claim result == @total(position)
 
   @missing_up_to(position, @started_before(position))
 }
 
-// Like `missing_before`, for many positions. Their searches go in step, so that their waits for
-// memory overlap. That's several times as fast if the dropouts aren't in the cache.
-pub fn Dropouts.missing_before_each(self, positions: [Size]) -> List<Size> {
-  claim result.size == positions.size
-  claim every i in 0..positions.size { result[i] == @total(positions[i]) }
-
-  // Each search has passed `started[i]` dropouts, and may pass up to `left` more.
-  var started = List.filled(positions.size, Size(0)), left = @runs.size
-  while left > 0 {
-    invariant every j in 0..positions.size { is_narrowed(@runs, started[j], left, positions[j]) }
-    decreases left
-
-    half = left.ceil_div(2)
-    for i, position in positions {
-      // The searches before this one have taken this round's step.
-      invariant every j in 0..positions.size {
-        is_narrowed(@runs, started[j], if j < i { left - half } else { left }, positions[j])
-      }
-
-      started[i] += half * Int(@runs[started[i] + half - 1].from < position)
-    }
-
-    left -= half
+// Like `count`, for ranges that follow one another from `from`, and have these ends.
+pub fn Dropouts.count_each(self, from: Size, ends: [Size]) -> List<Size> {
+  proved require every i in 0..ends.size { start_of(from, ends, i) <= ends[i] }
+  claim result.size == ends.size
+  claim every i in 0..ends.size {
+    result[i] == @total(ends[i]) - @total(start_of(from, ends, i))
   }
 
-  List.filled_by(positions.size, i => @missing_up_to(positions[i], started[i]))
+  // Each count takes the place of the search that it came from.
+  var counts = @started_before_each(ends), before = @missing_before(from)
+  spec started = counts
+  for i, end in ends {
+    invariant counts.size == ends.size and before == @total(start_of(from, ends, i))
+    invariant every j in 0..ends.size {
+      counts[j]
+        == if j < i { @total(ends[j]) - @total(start_of(from, ends, j)) } else { started[j] }
+    }
+
+    proof @total_rises(start_of(from, ends, i), end)
+    total = @missing_up_to(end, counts[i])
+    (counts[i], before) = (total - before, total)
+  }
+
+  counts
+}
+
+pub spec fn start_of(from: Int, ends: [Size], index: Int) -> Int {
+  require 0 <= index <= ends.size
+
+  if index == 0 { from } else { ends[index - 1] }
 }
 
 // `started` is how many dropouts start before the position.
@@ -159,4 +163,32 @@ fn Dropouts.started_before(self, position: Size) -> Size {
   claim have_started(@runs, result, position)
 
   @runs.partition_point(run => run.from < position)
+}
+
+// Like `started_before`, for many positions. Their searches go in step, so that their waits for
+// memory overlap. That's several times as fast if the dropouts aren't in the cache.
+fn Dropouts.started_before_each(self, positions: [Size]) -> List<Size> {
+  claim result.size == positions.size
+  claim every i in 0..positions.size { have_started(@runs, result[i], positions[i]) }
+
+  // Each search has passed `started[i]` dropouts, and may pass up to `left` more.
+  var started = List.filled(positions.size, Size(0)), left = @runs.size
+  while left > 0 {
+    invariant every j in 0..positions.size { is_narrowed(@runs, started[j], left, positions[j]) }
+    decreases left
+
+    half = left.ceil_div(2)
+    for i, position in positions {
+      // The searches before this one have taken this round's step.
+      invariant every j in 0..positions.size {
+        is_narrowed(@runs, started[j], if j < i { left - half } else { left }, positions[j])
+      }
+
+      started[i] += half * Int(@runs[started[i] + half - 1].from < position)
+    }
+
+    left -= half
+  }
+
+  started
 }

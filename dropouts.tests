@@ -21,9 +21,9 @@ test "every range's count and dropouts match a plain scan" (is_missing: [Bool; 2
   }
 
   expect dropouts.count_all() == plain.missing(positions)
-  totals = dropouts.missing_before_each(List.filled_by(positions.size + 1, to => Size(to)))
+  counts = dropouts.count_each(0, List.filled_by(positions.size + 1, to => Size(to)))
   for to in 0..=positions.size {
-    expect totals[to] == plain.missing(positions[..to])
+    expect counts[..to + 1].sum() == plain.missing(positions[..to])
     for from in 0..=to {
       expect dropouts.count(from, to) == plain.missing(positions[from..to])
       expect dropouts.within(from, to).map(span => (Int(span.from), Int(span.to)))

@@ -7,7 +7,7 @@ pub module
 must only panic explicitly
 
 import ./arrivals { all_arrived, arrived, dropouts_starting, extent_in, missing_in }
-import ./dropouts { Dropouts }
+import ./dropouts { Dropouts, start_of }
 import ./extents { bucket_size }
 import ./levels { Levels }
 import ./scans

@@ -65,33 +65,17 @@ proof fn Pyramid.dropouts_around_column(self, layout: WidthLayout, index: Int) {
 spec fn Pyramid.is_marked(self, column: Column, before: Column) -> Bool {
   column.from == before.from
     and column.to == before.to
-    and column.missing == @all_dropouts.total(column.to) - @all_dropouts.total(column.from)
-    and column.extent
-      == if column.missing == column.to - column.from { none } else { before.extent }
-}
-
-proof fn Pyramid.marked_column_is_exact(self, column: Column, before: Column) {
-  require @is_marked(column, before)
-  claim if views.is_unmarked(before, @positions) { is_exact(column, @positions) } by {
-    // The dropouts' totals agree with a count of the positions.
-    @all_dropouts.total_is_exact(@positions, column.from, column.to)
-  }
+    and if views.is_unmarked(before, @positions) { is_exact(column, @positions) }
 }
 
 // No column has more missing than its view has. So if that's none, there's nothing to mark.
 proof fn Pyramid.columns_share_the_missing(self, layout: WidthLayout, columns: [Column]) {
   require is_laid_out(columns, layout), layout.to <= @size
   claim every i in 0..columns.size {
-    @all_dropouts.total(columns[i].from) <= @all_dropouts.total(columns[i].to)
-      and if @all_dropouts.total(layout.from) == @all_dropouts.total(layout.to)
-          and views.is_unmarked(columns[i], @positions) {
-            is_exact(columns[i], @positions)
-          }
+    if missing_in(@positions, layout.from, layout.to) == 0 { @is_marked(columns[i], columns[i]) }
   } by {
     layout_covers_its_range(layout, columns)
-    @all_dropouts.total_rises(layout.from, columns[i].from)
-    @all_dropouts.total_rises(columns[i].to, layout.to)
-    if @is_marked(columns[i], columns[i]) { @marked_column_is_exact(columns[i], columns[i]) }
+    arrivals.readings_within(@positions, layout.from, columns[i].from, columns[i].to, layout.to)
   }
 }
 
