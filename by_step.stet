@@ -90,7 +90,7 @@ fn Pyramid.wide_by_step<E>(
       <= 2 * i + dropouts_starting(@positions, steps.from, steps.edge(i))
 
     proof @dropouts_around_steps(steps, i, i + 1)
-    columns.push(@column(span, missing[i], read))
+    columns.push(@look_up_column(span, missing[i], read))
   }
 
   columns

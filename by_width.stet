@@ -103,8 +103,13 @@ inline fn Pyramid.sweep_piece(
   }
 }
 
-// Takes most columns from one level. The first and the last few are looked up one at a time, as are
-// any that the level hasn't caught up with.
+// This is a fast path. Calling `look_up_column` for each column, as a wide view by step does, would
+// give the same answer, but here the columns meet at the edges of one level's buckets, and a sweep
+// of that level is several times as fast. Only the first column, the last few, and any that the
+// level hasn't caught up with have their extents looked up.
+//
+// The sweep finds the boundaries as it goes, so what's missing is marked afterward. Counting that
+// first would find them twice, and made a view with dropouts up to a quarter slower.
 fn Pyramid.wide_by_width<E>(
   self,
   layout: WidthLayout,
@@ -149,7 +154,7 @@ fn Pyramid.wide_by_width<E>(
     }
 
     span = layout.column(columns.size)
-    extent = @extent(span, read)
+    extent = @look_up_extent(span, read)
     columns.push(Column { from: span.from, to: span.to, extent })
     if columns.size == 1
         and layout.width > 1

@@ -1,5 +1,5 @@
 // Makes columns for views of either kind. A close view scans its readings, and a wide one looks
-// them up in the levels.
+// its columns up in the levels.
 
 part of spikes
 
@@ -58,7 +58,7 @@ inline fn Pyramid.count_missing_in_each(self, from: Size, ends: [Size]) -> List<
 }
 
 // Returns the column for a span of any size, of whose positions `missing` are missing.
-fn Pyramid.column<E>(
+fn Pyramid.look_up_column<E>(
   self,
   span: Span,
   missing: Size,
@@ -82,7 +82,7 @@ fn Pyramid.column<E>(
   extent = if to - from < bucket_size {
     extents.of_readings(@read_arrived(from, to, read))
   } else {
-    @extent(span, read)
+    @look_up_extent(span, read)
   }
 
   Column { from, to, extent, missing }
@@ -90,7 +90,7 @@ fn Pyramid.column<E>(
 
 // Returns the extent of a column that's at least as wide as a bucket. It reads back only at an end
 // that falls inside a bucket.
-fn Pyramid.extent<E>(self, span: Span, read: fn(Size, Size) -> List<i16> fails E) -> Extent
+fn Pyramid.look_up_extent<E>(self, span: Span, read: fn(Size, Size) -> List<i16> fails E) -> Extent
     fails ViewError | E {
   spec ragged_ends = Int(span.from % bucket_size != 0) + Int(span.to % bucket_size != 0)
 
