@@ -14,15 +14,16 @@ fn Pyramid.close_by_step<E>(
 
   require steps.step < min_wide_column
   proved require steps.to <= @size
-  claim if succeeds { read_exactly never failed } else { read_exactly failed _ }
-  claim if succeeds { are_steps(result, steps, steps.count()) }
+  claim fails_with_its_reads(fails)
   claim if succeeds and reads_were_true(@positions) { are_exact(result, @positions) }
   claim if reads_back(read, @positions) { succeeds and are_exact(result, @positions) }
-  claim terminates
+
+  claim if succeeds { are_steps(result, steps, steps.count()) }
+
+  // It reads its whole range, in large pieces.
+  claim before read_exactly(a, b, _) { steps.from <= a < b <= steps.to and b - a <= max_read }
   claim read_exactly.calls.size <= most_reads
-  claim before read_exactly(a, b, _) {
-    steps.from <= a < b <= steps.to and b - a <= max_read and all_arrived(@positions, a, b)
-  }
+  claim terminates
 
   proof @dropouts_around_steps(steps, 0, steps.count())
   var columns = List<Column>()
@@ -61,15 +62,16 @@ fn Pyramid.wide_by_step<E>(
   read: fn(Size, Size) -> List<i16> fails E,
 ) -> List<Column> fails ViewError | E {
   proved require steps.to <= @size
-  claim if succeeds { read_exactly never failed } else { read_exactly failed _ }
-  claim if succeeds { are_steps(result, steps, steps.count()) }
+  claim fails_with_its_reads(fails)
   claim if succeeds and reads_were_true(@positions) { are_exact(result, @positions) }
   claim if reads_back(read, @positions) { succeeds and are_exact(result, @positions) }
+
+  claim if succeeds { are_steps(result, steps, steps.count()) }
+
+  // It reads less than a bucket at each end of each column.
+  claim before read_exactly(a, b, _) { steps.from <= a < b <= steps.to and b - a < bucket_size }
   claim read_exactly.calls.size
     <= 2 * steps.count() + dropouts_starting(@positions, steps.from, steps.to)
-  claim before read_exactly(a, b, _) {
-    steps.from <= a < b <= steps.to and b - a < bucket_size and all_arrived(@positions, a, b)
-  }
 
   proof @dropouts_around_steps(steps, 0, steps.count())
 

@@ -14,17 +14,16 @@ fn Pyramid.close_by_width<E>(
 
   require layout.grid == 1
   proved require layout.to <= @size
-  claim terminates
-  claim if succeeds { read_exactly never failed } else { read_exactly failed _ }
+  claim fails_with_its_reads(fails)
+  claim if succeeds and reads_were_true(@positions) { are_exact(result, @positions) }
   claim if reads_back(read, @positions) { succeeds and are_exact(result, @positions) }
-  claim read_exactly.calls.size <= most_reads
-  claim before read_exactly(a, b, _) {
-    layout.from <= a < b <= layout.to and b - a <= max_read and all_arrived(@positions, a, b)
-  }
 
   claim if succeeds { is_laid_out(result, layout) }
 
-  claim if succeeds and reads_were_true(@positions) { are_exact(result, @positions) }
+  // It reads its whole range, in large pieces.
+  claim before read_exactly(a, b, _) { layout.from <= a < b <= layout.to and b - a <= max_read }
+  claim read_exactly.calls.size <= most_reads
+  claim terminates
 
   proof arrivals.dropouts_add_up(@positions, layout.from, layout.to)
   var columns = List<Column>()
@@ -117,17 +116,17 @@ fn Pyramid.wide_by_width<E>(
 ) -> List<Column> fails ViewError | E {
   require layout.grid > 1
   proved require layout.to <= @size
-  claim if succeeds { read_exactly never failed } else { read_exactly failed _ }
+  claim fails_with_its_reads(fails)
+  claim if succeeds and reads_were_true(@positions) { are_exact(result, @positions) }
   claim if reads_back(read, @positions) { succeeds and are_exact(result, @positions) }
-  claim read_exactly.calls.size <= 2 + dropouts_starting(@positions, layout.from, layout.to)
-  claim before read_exactly(a, b, _) { all_arrived(@positions, a, b) }
-  claim before read_exactly(a, b, _) {
-    layout.from <= a < b <= layout.to and is_ragged_end(a, b, layout.from, layout.to, @size)
-  }
 
   claim if succeeds { is_laid_out(result, layout) }
 
-  claim if succeeds and reads_were_true(@positions) { are_exact(result, @positions) }
+  // It reads only at the two ends of its range.
+  claim read_exactly.calls.size <= 2 + dropouts_starting(@positions, layout.from, layout.to)
+  claim before read_exactly(a, b, _) {
+    layout.from <= a < b <= layout.to and is_ragged_end(a, b, layout.from, layout.to, @size)
+  }
 
   var columns = List<Column>()
   columns.reserve_exact(layout.width)

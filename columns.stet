@@ -65,14 +65,15 @@ fn Pyramid.look_up_column<E>(
   read: fn(Size, Size) -> List<i16> fails E,
 ) -> Column fails ViewError | E {
   proved require span.from < span.to <= @size, missing == missing_in(@positions, span.from, span.to)
-  claim if succeeds { read_exactly never failed } else { read_exactly failed _ }
-  claim if succeeds { result.from == span.from and result.to == span.to }
+  claim fails_with_its_reads(fails)
   claim if succeeds and reads_were_true(@positions) { is_exact(result, @positions) }
   claim if reads_back(read, @positions) { succeeds and is_exact(result, @positions) }
+
+  claim if succeeds { result.from == span.from and result.to == span.to }
+
+  // It reads less than a bucket at each end.
+  claim before read_exactly(a, b, _) { span.from <= a < b <= span.to and b - a < bucket_size }
   claim read_exactly.calls.size <= 2 + dropouts_starting(@positions, span.from, span.to)
-  claim before read_exactly(a, b, _) {
-    span.from <= a < b <= span.to and b - a < bucket_size and all_arrived(@positions, a, b)
-  }
 
   Span { from, to } = span
   proof arrivals.dropouts_add_up(@positions, from, to)
@@ -88,16 +89,26 @@ fn Pyramid.look_up_column<E>(
   Column { from, to, extent, missing }
 }
 
-// Returns the extent of a column that's at least as wide as a bucket. It reads back only at an end
-// that falls inside a bucket.
+// Returns the extent of a column that's at least as wide as a bucket.
 fn Pyramid.look_up_extent<E>(self, span: Span, read: fn(Size, Size) -> List<i16> fails E) -> Extent
     fails ViewError | E {
   spec ragged_ends = Int(span.from % bucket_size != 0) + Int(span.to % bucket_size != 0)
 
   proved require span.from + bucket_size <= span.to <= @size
-  claim if succeeds { read_exactly never failed } else { read_exactly failed _ }
+  claim fails_with_its_reads(fails)
+  claim if succeeds and reads_were_true(@positions) {
+    result == extent_in(@positions, span.from, span.to)
+  }
+
   claim if reads_back(read, @positions) {
     succeeds and result == extent_in(@positions, span.from, span.to)
+  }
+
+  // It reads only at an end that falls inside a bucket, and isn't the recording's.
+  claim before read_exactly(a, b, _) {
+    span.from <= a < b <= span.to
+      and (b <= span.from.round_up(bucket_size)
+        or (a >= span.to.round_down(bucket_size) and span.to < @size))
   }
 
   claim read_exactly.calls.size
@@ -106,17 +117,6 @@ fn Pyramid.look_up_extent<E>(self, span: Span, read: fn(Size, Size) -> List<i16>
     } else {
       ragged_ends + dropouts_starting(@positions, span.from, span.to)
     }
-
-  claim before read_exactly(a, b, _) {
-    span.from <= a < b <= span.to
-      and all_arrived(@positions, a, b)
-      and (b <= span.from.round_up(bucket_size)
-        or (a >= span.to.round_down(bucket_size) and span.to < @size))
-  }
-
-  claim if succeeds and reads_were_true(@positions) {
-    result == extent_in(@positions, span.from, span.to)
-  }
 
   (from, to) = (span.from.round_up(bucket_size), span.to.round_down(bucket_size))
   proof {

@@ -1,4 +1,12 @@
 // Reads readings back from the caller. Only `read_exactly` calls the caller's `read`.
+//
+// Each helper that leads here begins with the same three claims, and then has those that are its
+// own. The first is that it fails just when a read does. The other two are that its answer is
+// exact, and they can't be joined: one covers any `read`, such as one from a file, but a caller's
+// proof can only use the other, which asks about no calls.
+//
+// The public calls claim that no missing position is read. That covers their helpers, which don't
+// have to repeat it.
 
 part of spikes
 
@@ -10,12 +18,15 @@ fn Pyramid.read_arrived<E>(
   read: fn(Size, Size) -> List<i16> fails E,
 ) -> List<i16> fails ViewError | E {
   proved require from <= to <= @size
-  claim if succeeds { read_exactly never failed } else { read_exactly failed _ }
-  claim before read_exactly(a, b, _) { from <= a < b <= to and all_arrived(@positions, a, b) }
-  claim read_exactly.calls.size <= 1 + dropouts_starting(@positions, from, to)
-  claim if succeeds { result.size == arrived(@positions[from..to]).size }
+  claim fails_with_its_reads(fails)
   claim if succeeds and reads_were_true(@positions) { result == arrived(@positions[from..to]) }
   claim if reads_back(read, @positions) { succeeds and result == arrived(@positions[from..to]) }
+
+  claim if succeeds { result.size == arrived(@positions[from..to]).size }
+
+  // It reads around the dropouts, so each adds at most one read.
+  claim before read_exactly(a, b, _) { from <= a < b <= to and all_arrived(@positions, a, b) }
+  claim read_exactly.calls.size <= 1 + dropouts_starting(@positions, from, to)
 
   spans = @all_dropouts.within(from, to)
   prove arrivals.are_dropouts_of(spans, @positions, from, to)
@@ -60,6 +71,10 @@ fn read_exactly<E>(from: Size, to: Size, read: fn(Size, Size) -> List<i16> fails
   readings = read(from, to)
   if readings.size != to - from { fail ViewError.wrong_count(to - from, readings.size) }
   readings
+}
+
+spec fn fails_with_its_reads(has_failed: Bool) -> Bool {
+  if has_failed { read_exactly failed _ } else { read_exactly never failed }
 }
 
 // Each call of `read` so far has returned the readings that it was asked for.
