@@ -51,6 +51,7 @@ inline fn Pyramid.count_missing_in_each(self, from: Size, ends: [Size]) -> List<
   claim every i in 0..ends.size {
     result[i] == missing_in(@positions, start_of(from, ends, i), ends[i])
   } by {
+    // The dropouts' totals agree with a count of the positions.
     @all_dropouts.total_is_exact(@positions, start_of(from, ends, i), ends[i])
   }
 

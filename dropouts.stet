@@ -114,11 +114,14 @@ pub fn Dropouts.count_each(self, from: Size, ends: [Size]) -> List<Size> {
   spec started = counts
   for i, end in ends {
     invariant counts.size == ends.size and before == @total(start_of(from, ends, i))
+
+    // The earlier items are counts, and the rest are still what their searches found.
     invariant every j in 0..ends.size {
       counts[j]
         == if j < i { @total(ends[j]) - @total(start_of(from, ends, j)) } else { started[j] }
     }
 
+    // No count is negative.
     proof @total_rises(start_of(from, ends, i), end)
     total = @missing_up_to(end, counts[i])
     (counts[i], before) = (total - before, total)

@@ -75,6 +75,8 @@ proof fn Pyramid.columns_share_the_missing(self, layout: WidthLayout, columns: [
     if missing_in(@positions, layout.from, layout.to) == 0 { @is_marked(columns[i], columns[i]) }
   } by {
     layout_covers_its_range(layout, columns)
+
+    // A column's readings are some of its view's.
     arrivals.readings_within(@positions, layout.from, columns[i].from, columns[i].to, layout.to)
   }
 }
